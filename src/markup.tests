@@ -1,0 +1,55 @@
+// Shows each block on a line, with a space between words, labels in <> and references in [].
+fn outline(source: Str) -> List<Text> {
+  parse(source).map(block => {
+    words = block.words.map(word => word.map(piece => show(piece)).join(""))
+    "{block.style.name}: {words.join(" ")}"
+  })
+}
+
+fn show(piece: Piece) -> Text {
+  match piece {
+    :text(text) => text
+    :label(name) => "<{name}>"
+    :reference(name) => "[{name}]"
+  }
+}
+
+test "blank lines and headings divide the text into blocks" {
+  expect outline("\u{feff}# One\r\na  b\r\n\tc\r\n \r\n\r\nd\n## Two\n#3")
+    == ["title: One", "paragraph: a b c", "paragraph: d", "heading: Two", "paragraph: #3"]
+  expect outline("").is_empty() and outline("\n# \n").is_empty()
+}
+
+test "marks may be part of a word" {
+  expect outline(`(p.{page:a}-{page:b.2}) x{label:été} {{1,2}`)
+    == [`paragraph: (p.[a]-[b.2]) x<été> {1,2}`]
+}
+
+test "a label that stands alone goes with the nearest word of its block" {
+  expect outline(`a {label:x} b`) == ["paragraph: a <x>b"]
+  expect outline("# A \{label:x}\nb") == ["title: A<x>", "paragraph: b"]
+}
+
+test "a label in a block of its own goes with the next word, or else the last" {
+  expect outline("a\n\n\{label:x}\n# B") == ["paragraph: a", "title: <x>B"]
+  expect outline("a\n\n\{label:x}") == ["paragraph: a<x>"]
+  expect outline(`{label:x}`) == ["paragraph: <x>"]
+}
+
+test "a mistake is reported with its line" {
+  for mark in [`{pgae:x}`, `{page:x`, `{page x}`, `{}`, `{`] {
+    expect parse("a\n\n{mark}") fails SyntaxError { line_number: 3, mistake: :bad_mark }
+  }
+
+  expect parse(`{label:}`) fails SyntaxError { line_number: 1, mistake: :bad_name }
+  expect parse(`{page:a,b}`) fails SyntaxError { line_number: 1, mistake: :bad_name }
+  expect parse("a\u{1b}b") fails SyntaxError { line_number: 1, mistake: :control_character }
+  expect parse(['\n', 0xff]) fails SyntaxError { line_number: 2, mistake: :not_utf8 }
+}
+
+test "a form feed can't forge a page break" { expect outline("a\u{c}b") == ["paragraph: a b"] }
+
+test "any bytes are either read or refused" (source: List<u8>) {
+  blocks = parse(source) catch _ { return }
+  expect blocks.all(block => not block.words.is_empty())
+}
