@@ -1,0 +1,43 @@
+import ./folios { Folio }
+
+// Breaks one paragraph at 20 columns. References to x print as 12, and take `reserved` columns.
+fn broken(source: Str, reserved: Int = 2) -> List<Text> {
+  reference = Reference { label: "x", folio: Folio { number: 12, numerals: :arabic } }
+  var inserts = Map<Text, Insert>()
+  inserts["x"] = Insert { reference, width: reserved }
+  break_into_lines(markup.parse(source)[0].words, 20, inserts)
+    .map(line => { line.items.map(item => show(item)).join("") })
+}
+
+fn show(item: Item) -> Text {
+  match item {
+    :text(text) => text
+    :label(name) => "<{name}>"
+    :reference(reference) => reference.text()
+    :line_end => "\n"
+  }
+}
+
+test "a line takes as many words as fit" {
+  expect broken("123456789 1234567890 a") == ["123456789 1234567890", "a"]
+  expect broken("1234567890 1234567890 a") == ["1234567890", "1234567890 a"]
+}
+
+test "a label takes no room, and moves with its word" {
+  expect broken(`123456789 {label:a} 1234567890 {label:b} c`) == ["123456789 <a>1234567890", "<b>c"]
+}
+
+test "space that's reserved for a reference is left at the end of its line" {
+  expect broken(`See page {page:x}, at once`) == ["See page 12, at once"]
+  expect broken(`See page {page:x}, at once`, reserved: 3) == ["See page 12, at", "once"]
+}
+
+test "a word that's wider than the page is cut, but not inside a page number" {
+  expect broken("a {"x".repeat(25)} b") == ["a", "x".repeat(20), "xxxxx b"]
+  expect broken("{"x".repeat(19)}\{page:x}.") == ["x".repeat(19), "12."]
+}
+
+test "widths are in columns, and an accent stays with its letter" {
+  expect broken("本".repeat(11)) == ["本".repeat(10), "本"]
+  expect broken("e\u{301}".repeat(21)) == ["e\u{301}".repeat(20), "e\u{301}"]
+}

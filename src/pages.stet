@@ -1,0 +1,34 @@
+// A page that has been set. Labels and references keep their places among its text, so that they
+// can be checked on the very pages that are printed.
+import ./folios { Folio, Numerals }
+
+// The narrowest page still has room for any page number, and the shortest for a heading and a line.
+pub type Columns = Int where 20 <= it <= 1000, "must be 20 to 1000"
+pub type Rows = Int where 4 <= it <= 1000, "must be 4 to 1000"
+
+// `lines` counts the lines of text, and not the foot of the page.
+pub data Format { width: Columns, lines: Rows, numerals: Numerals }
+
+// The folio is none while nobody has said where the label is.
+pub data Reference { label: Text, folio: Folio? }
+
+pub type Item = text(Text) | label(Text) | reference(Reference) | line_end
+pub data Page { folio: Folio, items: List<Item> }
+
+pub fn Reference.text(self) -> Text { @folio?.text() else "?" }
+
+// The page's number is at its foot, on the outer edge.
+pub fn Page.text(self, width: Columns) -> Text {
+  var printed = ""
+  for item in @items {
+    match item {
+      :text(text) => printed.add(text)
+      :label(_) => {}
+      :reference(reference) => printed.add(reference.text())
+      :line_end => printed.add("\n")
+    }
+  }
+
+  foot = if @folio.is_right_hand() { @folio.text().pad_start(width) } else { @folio.text() }
+  "{printed}\n{foot}\n"
+}
