@@ -1,0 +1,165 @@
+// One worker's view of the whole book: where the reports put each chapter and each label, and which
+// chapters were laid out on assumptions that no longer hold.
+import ./folios { Folio }
+import ./pages { Format }
+import ./reports { Digest, Report }
+
+// `source` and `format` are what the author asks for now. The report may be about older ones.
+pub data Chapter { name: Text, source: Digest, format: Format, report: Report? }
+
+pub type Board {
+  pub readonly chapters: List<Chapter>,
+  pub readonly first_pages: List<Int>,
+  pub readonly label_folios: Map<Text, Folio>,
+}
+  claim follow_on(@chapters, @first_pages)
+  claim every label, folio in @label_folios { falls_on(@chapters, @first_pages, label, folio) }
+
+// Why a chapter has to be laid out.
+pub type Reason = new | edited | reformatted | moved | target_moved(label: Text)
+
+pub data Job { index: Size, reason: Reason }
+
+// The first chapter starts on page 1, and each of the others on the odd page after the one before.
+spec fn follow_on(chapters: [Chapter], first_pages: [Int]) -> Bool {
+  first_pages.size == chapters.size and every i in 0..chapters.size {
+    first_pages[i] % 2 == 1
+      and first_pages[i] == if i == 0 { 1 } else { first_pages[i - 1] + chapters[i - 1].length() }
+  }
+}
+
+// Some chapter's report has the label on that page.
+spec fn falls_on(chapters: [Chapter], first_pages: [Int], label: Str, folio: Folio) -> Bool {
+  any i in 0..min(chapters.size, first_pages.size) {
+    chapters[i].report is some(report) and any place in report.places {
+      place.label == label and first_pages[i] + place.offset == folio.number
+    }
+  }
+}
+
+// Nothing that the chapter's report assumed has changed.
+spec fn is_current(board: Board, index: Int) -> Bool {
+  0 <= index < board.chapters.size
+    and board.chapters[index].report is some(report)
+    and report.source == board.chapters[index].source
+    and report.format == board.chapters[index].format
+    and report.first_page == board.first_pages[index]
+    and every assumed in report.assumptions {
+      assumed.folio == board.label_folios.get(assumed.label)
+    }
+}
+
+fn Chapter.length(self) -> Size {
+  claim result == if @report is some(report) { report.page_count } else { 0 }
+
+  @report?.page_count else 0
+}
+
+pub fn Board.new(take chapters: List<Chapter>) -> Board {
+  claim result.chapters == old chapters
+
+  first_pages = first_pages_of(chapters)
+  label_folios = find_labels(chapters, first_pages)
+  Board { chapters, first_pages, label_folios }
+}
+
+fn first_pages_of(chapters: [Chapter]) -> List<Int> {
+  claim follow_on(chapters, result)
+
+  var first_pages = List<Int>(), next = 1
+  for i, chapter in chapters {
+    invariant follow_on(chapters[..i], first_pages) and next % 2 == 1
+    invariant next == if i == 0 { 1 } else { first_pages[i - 1] + chapters[i - 1].length() }
+
+    first_pages.push(next)
+    next += chapter.length()
+  }
+
+  first_pages
+}
+
+fn find_labels(chapters: [Chapter], first_pages: [Int]) -> Map<Text, Folio> {
+  require first_pages.size == chapters.size
+  claim every label, folio in result { falls_on(chapters, first_pages, label, folio) }
+
+  var found = Map<Text, Folio>()
+  for i, chapter in chapters {
+    report = chapter.report else continue
+    for place in report.places {
+      number = first_pages[i] + place.offset
+      found[place.label] = Folio { number, numerals: chapter.format.numerals }
+    }
+  }
+
+  found
+}
+
+fn Board.staleness(self, index: Size) -> Reason? {
+  require index < @chapters.size
+  claim (result is none) == is_current(self, index)
+
+  chapter = @chapters[index]
+  report = chapter.report else return :new
+  if report.source != chapter.source { return :edited }
+  if report.format != chapter.format { return :reformatted }
+  if report.first_page != @first_pages[index] { return :moved }
+  wrong = try report.assumptions.first_where(assumed => {
+    assumed.folio != @label_folios.get(assumed.label)
+  })
+
+  :target_moved(wrong.label)
+}
+
+// Returns the chapters to lay out next. There are none once all the reports agree.
+pub fn Board.jobs(self) -> List<Job> {
+  claim every job in result {
+    job.index < @chapters.size and not is_current(self, job.index)
+  }
+
+  claim result.is_empty() == every i in 0..@chapters.size { is_current(self, i) }
+
+  var unmeasured = List<Job>(), misplaced = List<Job>()
+  for index in 0..@chapters.size {
+    reason = @staleness(index) else continue
+    match reason {
+      :new | :edited | :reformatted => unmeasured.push(Job { index, reason })
+      :moved | :target_moved(_) => misplaced.push(Job { index, reason })
+    }
+  }
+
+  // While a length is still to come, moving the other chapters would likely be wasted work.
+  if unmeasured.is_empty() { misplaced } else { unmeasured }
+}
+
+// When there's nothing left to do, every page number that a chapter printed is where the chapter
+// that has the label really put it, and the chapters' own page numbers follow on from 1.
+pub proof fn no_jobs_means_agreement(board: Board) {
+  claim if board.jobs().is_empty() {
+    every i in 0..board.chapters.size {
+      board.chapters[i].report is some(report)
+        and report.first_page % 2 == 1
+        and report.first_page == page_after(board.chapters, i - 1)
+        and every assumed in report.assumptions {
+          if assumed.folio is some(folio) {
+            was_set_on(board.chapters, assumed.label, folio.number)
+          }
+        }
+    }
+  }
+}
+
+spec fn page_after(chapters: [Chapter], index: Int) -> Int {
+  if 0 <= index < chapters.size and chapters[index].report is some(report) {
+    report.first_page + report.page_count
+  } else {
+    1
+  }
+}
+
+spec fn was_set_on(chapters: [Chapter], label: Str, number: Int) -> Bool {
+  any chapter in chapters {
+    chapter.report is some(report) and any place in report.places {
+      place.label == label and report.first_page + place.offset == number
+    }
+  }
+}

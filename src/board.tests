@@ -1,0 +1,50 @@
+import ./reports { Assumption, PageCount, Place }
+import ./slots { Slot }
+
+const format = Format { width: 20, lines: 4, numerals: :arabic }
+
+fn reported(first_page: Int, page_count: PageCount) -> Report {
+  Report { source: "text", format, first_page, assumptions: [], page_count, places: [] }
+}
+
+fn assuming(label: Str, number: Int?) -> Assumption {
+  Assumption {
+    label,
+    folio: number.map(n => Folio { number: n, numerals: :arabic }),
+    slot: Slot {},
+  }
+}
+
+fn board_of(posted: [Report?]) -> Board {
+  Board(posted.map(report => Chapter { name: "a", source: "text", format, report }))
+}
+
+test "a chapter that grows moves only those after it" {
+  expect board_of([reported(1, 2), reported(3, 4), reported(7, 2)]).jobs().is_empty()
+  grown = board_of([reported(1, 2), reported(3, 6), reported(7, 2)])
+  expect grown.first_pages == [1, 3, 9]
+  expect grown.jobs() == [Job { index: 2, reason: :moved }]
+}
+
+test "chapters of unknown length come before those that have only moved" {
+  edited = Report { ..reported(3, 2), source: "older" }
+  narrower = Report { ..reported(5, 2), format: Format { ..format, width: 30 } }
+  expect board_of([none, edited, narrower, reported(99, 2)]).jobs().map(job => job.reason)
+    == [:new, :edited, :reformatted]
+}
+
+test "a chapter is redone when a label that it refers to moves, appears or goes" {
+  target = Report { ..reported(3, 2), places: [Place { label: "x", offset: 1 }] }
+  citing = Report { ..reported(1, 2), assumptions: [assuming("x", 4)] }
+  expect board_of([citing, target]).jobs().is_empty()
+
+  redo = [Job { index: 0, reason: :target_moved("x") }]
+  expect board_of([Report { ..citing, assumptions: [assuming("x", 3)] }, target]).jobs() == redo
+  expect board_of([Report { ..citing, assumptions: [assuming("x", none)] }, target]).jobs() == redo
+  expect board_of([citing, reported(3, 2)]).jobs() == redo
+}
+
+test "a reference to a label that's nowhere isn't redone for ever" {
+  citing = Report { ..reported(1, 2), assumptions: [assuming("x", none)] }
+  expect board_of([citing]).jobs().is_empty()
+}

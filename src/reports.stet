@@ -1,0 +1,26 @@
+// What a worker tells the others about a chapter that it has laid out.
+import ./folios { Folio }
+import ./pages { Format }
+import ./slots { Slot }
+
+// A SHA-256, in hex.
+pub type Digest = Text
+
+pub type PageCount = Size where it > 0 and it % 2 == 0
+
+// `offset` counts pages from the chapter's first, so it stays true when the chapter moves.
+pub data Place { label: Text, offset: Size }
+
+// What the chapter printed for a label, and the room that it gave it.
+pub data Assumption { label: Text, folio: Folio?, slot: Slot }
+
+pub data Report {
+  // What the worker assumed.
+  source: Digest,
+  format: Format,
+  first_page: Int,
+  assumptions: List<Assumption>,
+  // What it found.
+  page_count: PageCount,
+  places: List<Place>,
+}
