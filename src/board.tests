@@ -4,7 +4,15 @@ import ./slots { Slot }
 const format = Format { width: 20, lines: 4, numerals: :arabic }
 
 fn reported(first_page: Int, page_count: PageCount) -> Report {
-  Report { source: "text", format, first_page, assumptions: [], page_count, places: [] }
+  Report {
+    source: "text",
+    format,
+    first_page,
+    assumptions: [],
+    page_count,
+    places: [],
+    edition: "",
+  }
 }
 
 fn assuming(label: Str, number: Int?) -> Assumption {

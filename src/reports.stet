@@ -1,4 +1,6 @@
 // What a worker tells the others about a chapter that it has laid out.
+import codec
+import sha256
 import ./folios { Folio }
 import ./pages { Format }
 import ./slots { Slot }
@@ -23,4 +25,8 @@ pub data Report {
   // What it found.
   page_count: PageCount,
   places: List<Place>,
+  // The version of the whole book in which its slots' narrowings were counted.
+  edition: Digest,
 }
+
+pub fn digest(bytes: [u8]) -> Digest { codec.hex(sha256.sha256(bytes)) }

@@ -1,0 +1,90 @@
+// Lays out one chapter on what the board says about the others.
+import ./board { Board }
+import ./lines { Insert }
+import ./markup { Block }
+import ./pages { Page, Reference }
+import ./reports { Assumption, Digest, Place, Report }
+import ./slots { Slot }
+import ./typeset
+
+// A chapter's pages, and the report on them.
+pub data Galley { report: Report, pages: List<Page> }
+
+pub fn lay_out(view: Board, index: Size, source: [u8], edition: Digest) -> Galley {
+  require index < view.chapters.size
+
+  // The report tells the truth about the pages' numbers and labels.
+  claim if succeeds { result.report.page_count == result.pages.size }
+  claim if succeeds {
+    every offset, page in result.pages { page.folio.number == result.report.first_page + offset }
+  }
+
+  claim if succeeds {
+    every place in result.report.places { is_on(result.pages, place) }
+  }
+
+  chapter = view.chapters[index]
+  first_page = view.first_pages[index]
+  blocks = markup.parse(source)
+  earlier_slots = slots_in(chapter.report, edition)
+
+  var assumptions = List<Assumption>(), inserts = Map<Text, Insert>()
+  for label in targets_of(blocks) {
+    reference = Reference { label, folio: view.label_folios.get(label) }
+    slot = (earlier_slots.get(label) else Slot {}).fitted(reference.text().size)
+    assumptions.push(Assumption { label, folio: reference.folio, slot })
+    inserts[label] = Insert { reference, width: slot.width }
+  }
+
+  set = typeset.set_pages(blocks, chapter.format, first_page, inserts)
+  report = Report {
+    source: reports.digest(source),
+    format: chapter.format,
+    first_page,
+    assumptions,
+    page_count: set.size,
+    places: places_in(set),
+    edition,
+  }
+
+  Galley { report, pages: set }
+}
+
+// The slots are kept in the report because the next layout may be another worker's. They start
+// afresh after an edit, since a number that narrows because the text changed isn't flipping.
+fn slots_in(report: Report?, edition: Digest) -> Map<Text, Slot> {
+  earlier = report else return Map()
+  if earlier.edition != edition { return Map() }
+  Map.of(earlier.assumptions, assumed => (assumed.label, assumed.slot))
+}
+
+fn targets_of(blocks: [Block]) -> Set<Text> {
+  var targets = Set<Text>()
+  for block in blocks {
+    for word in block.words {
+      for piece in word {
+        if piece is :reference(label) { targets.add(label) }
+      }
+    }
+  }
+
+  targets
+}
+
+spec fn is_on(set: [Page], place: Place) -> Bool {
+  place.offset < set.size
+    and any item in set[place.offset].items { item is :label(name) and name == place.label }
+}
+
+fn places_in(set: [Page]) -> List<Place> {
+  claim every place in result { is_on(set, place) }
+
+  var places = List<Place>()
+  for offset, page in set {
+    for item in page.items {
+      if item is :label(label) { places.push(Place { label, offset }) }
+    }
+  }
+
+  places
+}

@@ -1,0 +1,47 @@
+import ./board { Chapter }
+import ./folios { Numerals }
+import ./pages { Format }
+import ./samples { filler, flipping_text }
+
+fn board_for(source: Str, numerals: Numerals, report: Report?) -> Board {
+  format = Format { width: 20, lines: 4, numerals }
+  Board([Chapter { name: "a", source: reports.digest(source), format, report }])
+}
+
+// Lays out a book of one chapter until it isn't stale, and returns each attempt.
+fn attempts(source: Str, numerals: Numerals) -> List<Galley> {
+  var made = List<Galley>()
+  loop {
+    view = board_for(source, numerals, made.last()?.report)
+    if view.jobs().is_empty() { return made }
+    expect made.size < 20
+    made.push(lay_out(view, 0, source, "first"))
+  }
+}
+
+fn printed_references(made: [Galley]) -> List<Text> {
+  made.map(galley => galley.report.assumptions[0].folio?.text() else "?")
+}
+
+test "a report says where the labels fell, and what the references assumed" {
+  made = attempts("\{page:x} \{page:x}\n{filler(8)}\{label:x}a", :arabic)
+  expect printed_references(made) == ["?", "3"]
+  expect made[1].report.places == [Place { label: "x", offset: 2 }]
+  expect made[1].report.page_count == 4 and made[1].report.assumptions.size == 1
+  expect made[1].pages[0].text(20).starts_with("3 3\n")
+}
+
+test "a reference that keeps flipping settles, with room reserved" {
+  made = attempts(flipping_text(), :roman)
+  expect printed_references(made) == ["?", "viii", "ix", "viii", "ix", "viii", "ix"]
+
+  settled = made[made.size - 1]
+  expect settled.report.assumptions[0].slot.width == 4
+  expect settled.pages[0].text(20).starts_with("See what is on p.\nix\n")
+  expect settled.pages[8].text(20).starts_with("TARGET\n")
+}
+
+test "reserved room is given back after an edit" {
+  view = board_for(flipping_text(), :roman, attempts(flipping_text(), :roman).last()?.report)
+  expect lay_out(view, 0, flipping_text(), "second").report.assumptions[0].slot.width == 2
+}

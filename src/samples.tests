@@ -1,0 +1,10 @@
+// Texts for tests. They're for pages of 20 columns by 4 lines.
+
+// Fills that many whole lines.
+pub fn filler(line_count: Int) -> Text { "{"-".repeat(20)}\n".repeat(line_count) }
+
+// A chapter in roman numerals that can't settle by itself. With "viii" its first line takes two,
+// which pushes the label from the foot of page viii on to page ix. With "ix" it takes one again.
+pub fn flipping_text() -> Text {
+  "See what is on p. \{page:x}\n{filler(30)}TARGET\{label:x}\n"
+}
