@@ -1,0 +1,34 @@
+import ./pages { Item, Reference }
+
+fn arabic(number: Int) -> Folio { Folio { number, numerals: :arabic } }
+fn page(number: Int, items: [Item] = []) -> Page { Page { folio: arabic(number), items } }
+
+fn citing(folio: Folio?) -> List<List<Page>> {
+  [
+    [page(1, [:text("see "), :reference(Reference { label: "x", folio }), :line_end]), page(2)],
+    [page(3), page(4, [:label("x"), :text("here"), :line_end])],
+  ]
+}
+
+test "pages that agree make a book" {
+  bound = bind(citing(arabic(4))) else panic("it was refused")
+  expect bound.openings == [0, 2]
+  margin = " ".repeat(19)
+  expect bound.text(20).split('\u{c}').list()
+    == ["see 4\n\n{margin}1\n", "\n2\n", "\n{margin}3\n", "here\n\n4\n"]
+}
+
+test "a reference to the wrong page, or to none, is refused" {
+  expect bind(citing(arabic(3))) is none
+  expect bind(citing(Folio { number: 4, numerals: :roman })) is none
+  expect bind(citing(none)) is none
+  expect bind(citing(arabic(4))[..1]) is none
+}
+
+test "a gap, an overlap or a chapter that opens on the left is refused" {
+  expect bind([[page(1), page(2)], [page(5), page(6)]]) is none
+  expect bind([[page(1), page(2)], [page(1), page(2)]]) is none
+  expect bind([[page(3), page(4)]]) is none
+  expect bind([[page(1)], [page(2)]]) is none
+  expect bind([[page(1), page(2)], []]) is none
+}
