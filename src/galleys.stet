@@ -1,4 +1,5 @@
 // Lays out one chapter on what the board says about the others.
+import json { Json }
 import ./board { Board }
 import ./lines { Insert }
 import ./markup { Block }
@@ -87,4 +88,35 @@ fn places_in(set: [Page]) -> List<Place> {
   }
 
   places
+}
+
+// A galley's file has three lines: a checksum, the report and the pages. Change this prefix along
+// with their layout, and files from other versions will simply be made again.
+const checksum_prefix = "galley-1 "
+
+pub fn Galley.encode(self) -> Text {
+  body = "{json.encode(@report)}\n{json.encode(@pages)}\n"
+  "{checksum_prefix}{reports.digest(body)}\n{body}"
+}
+
+// Returns none if the file is damaged, as it may be after a power cut.
+pub fn decode(file: [u8]) -> Galley? {
+  (report, set) = try checked_lines(file)
+  Galley { report: decode_checked<Report>(report), pages: decode_checked<List<Page>>(set) }
+}
+
+// Like `decode`, but saves the time of decoding the pages.
+pub fn decode_report(file: [u8]) -> Report? { decode_checked<Report>((try checked_lines(file)).0) }
+
+fn checked_lines(file: [u8]) -> ([u8], [u8])? {
+  (checksum, some(body)) = file.cut('\n') else return none
+  if checksum != "{checksum_prefix}{reports.digest(body)}".bytes { return none }
+  (report, set) = body.cut('\n')
+  (report, try set)
+}
+
+fn decode_checked<T: Json + Owned>(line: [u8]) -> T {
+  json.decode<T>(line) catch _ {
+    panic("a file with the right checksum came from Galley.encode")
+  }
 }

@@ -45,3 +45,16 @@ test "reserved room is given back after an edit" {
   view = board_for(flipping_text(), :roman, attempts(flipping_text(), :roman).last()?.report)
   expect lay_out(view, 0, flipping_text(), "second").report.assumptions[0].slot.width == 2
 }
+
+test "a galley's file reads back, and any damage to it is noticed" (position: u16, new_byte: u8?) {
+  galley = attempts(`é "a" {label:x} {page:x} {page:nowhere}`, :roman)[1]
+  file = galley.encode().into_bytes()
+  expect decode(file) == galley and decode_report(file) == galley.report
+
+  var damaged = copy file
+  index = Int(position) % file.size
+  if new_byte is some(byte) { damaged[index] = byte } else { damaged.truncate(index) }
+  if damaged != file {
+    expect decode(damaged) is none and decode_report(damaged) is none
+  }
+}

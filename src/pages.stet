@@ -1,5 +1,6 @@
 // A page that has been set. Labels and references keep their places among its text, so that they
 // can be checked on the very pages that are printed.
+import json { Json }
 import ./folios { Folio, Numerals }
 
 // The narrowest page still has room for any page number, and the shortest for a heading and a line.
@@ -14,6 +15,8 @@ pub data Reference { label: Text, folio: Folio? }
 
 pub type Item = text(Text) | label(Text) | reference(Reference) | line_end
 pub data Page { folio: Folio, items: List<Item> }
+
+pub Page is Json
 
 pub fn Reference.text(self) -> Text { @folio?.text() else "?" }
 

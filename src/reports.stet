@@ -1,5 +1,6 @@
 // What a worker tells the others about a chapter that it has laid out.
 import codec
+import json { Json }
 import sha256
 import ./folios { Folio }
 import ./pages { Format }
@@ -28,5 +29,7 @@ pub data Report {
   // The version of the whole book in which its slots' narrowings were counted.
   edition: Digest,
 }
+
+pub Report is Json
 
 pub fn digest(bytes: [u8]) -> Digest { codec.hex(sha256.sha256(bytes)) }

@@ -1,0 +1,85 @@
+// The folder through which a book's workers talk. They share nothing else.
+//
+//   layout/galleys/CHAPTER   its latest report and pages, replaced whole by a rename
+//   layout/claims/CHAPTER    locked by the worker that's laying it out
+//   layout/gate              locked together by workers in a round, or alone by one that confirms
+//   layout/book.txt          the published book
+//
+// The locks are flocks. The kernel releases them however their process ends, so a dead worker's
+// chapter is free at once, and there are no leases to expire.
+import io
+import ./book { Book }
+import ./galleys { Galley }
+import ./manuscript
+import ./pages { Columns }
+import ./reports { Report }
+
+pub type Exchange { folder: Path }
+
+// Lasts from before a worker reads the reports until it has posted all that it made from them.
+pub type Round { lock: io.Lock }
+
+// While this lasts no worker is in a round, so none has an update on its way.
+pub type Standstill { lock: io.Lock }
+
+pub type Claim { chapter: Text, lock: io.Lock }
+
+pub fn Exchange.open(book_folder: Path) -> Exchange {
+  folder = manuscript.layout_folder(book_folder)
+  io.make_folders("{folder}/galleys")
+  io.make_folders("{folder}/claims")
+  Exchange { folder }
+}
+
+pub fn Exchange.begin_round(self) -> Round { Round { lock: io.lock(@gate(), shared: true) } }
+pub fn Exchange.wait_for_standstill(self) -> Standstill { Standstill { lock: io.lock(@gate()) } }
+
+// Returns none if another worker has the chapter.
+pub fn Exchange.claim_chapter(self, chapter: Str) -> Claim? {
+  lock = io.lock(@claim_file(chapter), 0s) catch io.Error { reason: :busy, .. } { return none }
+  Claim { chapter, lock }
+}
+
+// Returns once the chapter's worker has finished with it, or died.
+pub fn Exchange.wait_for_release(self, chapter: Str) {
+  _ = io.lock(@claim_file(chapter), shared: true)
+}
+
+pub fn Exchange.read_report(self, chapter: Str) -> Report? {
+  galleys.decode_report(try read_if_present(@galley_file(chapter)))
+}
+
+pub fn Exchange.read_galley(self, _standstill: Standstill, chapter: Str) -> Galley? {
+  galleys.decode(try read_if_present(@galley_file(chapter)))
+}
+
+// A galley isn't synced, since one that a power cut damages fails its checksum and is made again.
+pub fn Exchange.post(self, _round: Round, held: Claim, galley: Galley) {
+  io.save(@galley_file(held.chapter), galley.encode(), durable: false)
+}
+
+// Returns false if that very book was already published.
+pub fn Exchange.publish(self, _standstill: Standstill, bound: Book, width: Columns) -> Bool {
+  text = bound.text(width)
+  if read_if_present(@book_file()) is some(published) and published == text.bytes {
+    io.sync_parent(@book_file())  // Whoever published it may have been killed before this.
+    return false
+  }
+
+  io.save(@book_file(), text)
+  true
+}
+
+pub fn Exchange.book_file(self) -> Path { "{@folder}/book.txt" }
+fn Exchange.gate(self) -> Path { "{@folder}/gate" }
+fn Exchange.claim_file(self, chapter: Str) -> Path { "{@folder}/claims/{file_name(chapter)}" }
+fn Exchange.galley_file(self, chapter: Str) -> Path { "{@folder}/galleys/{file_name(chapter)}" }
+
+// A chapter's path may be long or have slashes, so a hash tells them apart. The rest is for people.
+fn file_name(chapter: Str) -> Text {
+  "{reports.digest(chapter).first_bytes(16)}-{chapter.replace("/", "-").last_bytes(40)}"
+}
+
+fn read_if_present(path: Path) -> List<u8>? {
+  io.read(path) catch io.Error { reason: :missing, .. } { return none }
+}

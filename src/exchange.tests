@@ -1,0 +1,51 @@
+import system { FakeDisk }
+import tasks
+import ./board { Board, Chapter }
+import ./pages { Format }
+
+with Fs, Disk, FileInfo, FileControl = FakeDisk.new()
+
+fn sample_galley() -> Galley {
+  format = Format { width: 20, lines: 4, numerals: :arabic }
+  galleys.lay_out(Board([Chapter { name: "a", source: "", format, report: none }]), 0, "text", "")
+}
+
+test "a chapter has one worker at a time" {
+  shared_folder = Exchange.open("bk")
+  held = shared_folder.claim_chapter("part/a")
+  expect held is not none and shared_folder.claim_chapter("part/a") is none
+  expect shared_folder.claim_chapter("part-a") is not none
+
+  _ = take held
+  expect shared_folder.claim_chapter("part/a") is not none
+}
+
+test "a standstill waits for every round, and so sees what they posted" {
+  shared_folder = Exchange.open("bk")
+  expect shared_folder.read_report("a") is none
+
+  (_, _, seen) = tasks.all(
+    () => {
+      round = shared_folder.begin_round()
+      _ = tasks.sleep(5s)
+      held = shared_folder.claim_chapter("a") else panic("it's free")
+      shared_folder.post(round, held, sample_galley())
+    },
+    () => { _ = shared_folder.begin_round() },
+    () => {
+      _ = tasks.sleep(1s)
+      shared_folder.read_galley(shared_folder.wait_for_standstill(), "a")
+    },
+  )
+
+  expect seen == sample_galley() and shared_folder.read_report("a") == sample_galley().report
+}
+
+test "the same book is only published once" {
+  shared_folder = Exchange.open("bk")
+  standstill = shared_folder.wait_for_standstill()
+  bound = book.bind([sample_galley().pages]) else panic("it has no references")
+  expect shared_folder.publish(standstill, bound, 20)
+  expect not shared_folder.publish(standstill, bound, 20)
+  expect io.read_text("bk/layout/book.txt") == bound.text(20)
+}
