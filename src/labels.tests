@@ -1,0 +1,37 @@
+import ./board { Chapter }
+import ./galleys
+import ./pages { Format }
+import ./reports
+import ./samples { flipping_text }
+
+// Lays out chapters named 0, 1 and so on, until they agree.
+fn settled(texts: [Text]) -> Board {
+  format = Format { width: 20, lines: 4, numerals: :roman }
+  var chapters = List.filled_by(texts.size, i => {
+    Chapter { name: "{i}", source: reports.digest(texts[i]), format, report: none }
+  })
+
+  loop {
+    view = Board(chapters)
+    job = view.jobs().first() else return view
+    chapters[job.index].report = galleys.lay_out(view, job.index, texts[job.index], "").report
+  }
+}
+
+test "labels that are missing or repeated are all reported" {
+  expect mistakes(settled([`a{label:x} b{label:x} {page:y}`, `c{label:x} {page:x}`])) == [
+    `0: {label:x} is already in 0`,
+    `0: {page:y} has no label in any chapter`,
+    `1: {label:x} is already in 0`,
+  ]
+}
+
+test "there's nothing to say about an ordinary book" {
+  view = settled([`{page:x} a{label:unused}`, `b{label:x}`])
+  expect mistakes(view).is_empty() and reservations(view).is_empty()
+}
+
+test "reserved room is reported" {
+  expect reservations(settled([flipping_text()]))
+    == [`0: {page:x} kept flipping, so 4 columns are reserved for ix`]
+}
