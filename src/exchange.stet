@@ -42,7 +42,7 @@ pub fn Exchange.claim_chapter(self, chapter: Str) -> Claim? {
 
 // Returns once the chapter's worker has finished with it, or died.
 pub fn Exchange.wait_for_release(self, chapter: Str) {
-  _ = io.lock(@claim_file(chapter), shared: true)
+  _lock = io.lock(@claim_file(chapter), shared: true)
 }
 
 pub fn Exchange.read_report(self, chapter: Str) -> Report? {

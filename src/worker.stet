@@ -1,0 +1,131 @@
+// What each worker does. There's no leader: any of them may take any chapter, or publish the book.
+import io
+import printf
+import unix { Process }
+import ./board { Board, Chapter, Job, Reason }
+import ./book
+import ./exchange { Exchange, Round }
+import ./galleys
+import ./labels
+import ./manuscript { BookError, Manuscript }
+import ./markup
+import ./pages { Page }
+import ./reports { Digest, Report }
+
+pub type Worker { book_folder: Path, exchange: Exchange }
+
+pub data Settled { book_file: Path, chapter_count: Size, page_count: Size, notes: List<Text> }
+
+type RoundEnd = all_agree | look_again | all_claimed(first: Text)
+
+pub fn Worker.new(book_folder: Path) -> Worker {
+  _ = manuscript.read(book_folder)  // Nothing is made in a folder that isn't a book.
+  Worker { book_folder, exchange: Exchange.open(book_folder) }
+}
+
+// Works until the published book is the one that the author's files now describe.
+pub fn Worker.settle(self) -> Settled {
+  loop {
+    @lay_out_stale_chapters()
+    if @confirm() is some(settled) { return settled }
+  }
+}
+
+// Returns when the reports seem to agree. Only `confirm` can be sure.
+pub fn Worker.lay_out_stale_chapters(self) {
+  loop {
+    match @work_one_round() {
+      :all_agree => return
+      :look_again => {}
+      :all_claimed(chapter) => @exchange.wait_for_release(chapter)
+    }
+  }
+}
+
+// Reads every report, and lays out each stale chapter that no other worker has taken.
+fn Worker.work_one_round(self) -> RoundEnd {
+  round = @exchange.begin_round()
+  written = manuscript.read(@book_folder)
+  view = board_of(written, written.sources.map(source => @exchange.read_report(source.name)))
+  jobs = view.jobs()
+  first = jobs.first() else return :all_agree
+
+  edition = written.edition()
+  var has_news = false
+  for job in jobs {
+    if @attempt(round, view, job, edition) { has_news = true }
+  }
+
+  if has_news { :look_again } else { :all_claimed(view.chapters[first.index].name) }
+}
+
+// Returns true if the chapter now has a newer report than the board's, whoever made it.
+fn Worker.attempt(self, round: Round, view: Board, job: Job, edition: Digest) -> Bool {
+  chapter = view.chapters[job.index]
+  held = @exchange.claim_chapter(chapter.name) else return false
+  if @exchange.read_report(chapter.name) != chapter.report { return true }
+
+  source = manuscript.read_chapter(@book_folder, chapter.name)
+  galley = galleys.lay_out(view, job.index, source, edition) catch markup.SyntaxError(e) {
+    fail BookError { messages: ["{chapter.name}:{e.line_number}: {e.mistake.message}"] }
+  }
+
+  @exchange.post(round, held, galley)
+  log("laid out {chapter.name} on {galley.pages.size} pages ({describe(job.reason)})")
+  true
+}
+
+// Publishes the book if everything agrees. Returns none if there turns out to be more to do.
+fn Worker.confirm(self) -> Settled? {
+  standstill = @exchange.wait_for_standstill()
+  written = manuscript.read(@book_folder)
+  var posted = List<Report?>(), chapters = List<List<Page>>()
+  for source in written.sources {
+    galley = try @exchange.read_galley(standstill, source.name)
+    posted.push(galley.report)
+    chapters.push(galley.pages)
+  }
+
+  view = board_of(written, posted)
+  if not view.jobs().is_empty() { return none }
+
+  mistakes = labels.mistakes(view)
+  if not mistakes.is_empty() { fail BookError { messages: mistakes } }
+
+  bound = book.bind(chapters) else panic("pages whose reports agree keep the book's rules")
+  if @exchange.publish(standstill, bound, written.width) { log("published the book") }
+
+  // The gate doesn't hold back the author's editor, so look for an edit that came meanwhile.
+  if manuscript.read(@book_folder) != written { return none }
+
+  Settled {
+    book_file: @exchange.book_file(),
+    chapter_count: written.sources.size,
+    page_count: bound.pages.size,
+    notes: labels.reservations(view),
+  }
+}
+
+fn board_of(written: Manuscript, posted: [Report?]) -> Board {
+  require posted.size == written.sources.size
+
+  Board(List.filled_by(posted.size, i => {
+    source = written.sources[i]
+    Chapter { name: source.name, source: source.digest, format: source.format, report: posted[i] }
+  }))
+}
+
+fn describe(reason: Reason) -> Text {
+  match reason {
+    :new => "it's new"
+    :edited => "its text changed"
+    :reformatted => "its format changed"
+    :moved => "its first page moved"
+    :target_moved(label) => "\{label:{label}} moved"
+  }
+}
+
+// Each line is written at once and whole, since several workers may share the output.
+fn log(message: Str) {
+  io.write_stdout("worker {Process.pid()}: {printf.replace_control_chars(message)}\n")
+}
