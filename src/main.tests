@@ -1,5 +1,11 @@
 // These tests run the real main, as one or more processes on a simulated machine.
-import server/scenarios { CommandResult, read_file, remove_file, run_command, write_file }
+import sim
+import tasks
+import server/scenarios {
+  CommandResult, read_file, remove_file, run_command, start_command, write_file,
+}
+import ./proofreader { citation, proofread, target }
+import ./reports
 import ./samples { filler, flipping_text }
 
 const book_file = "bk/layout/book.txt"
@@ -100,5 +106,154 @@ test "a file that can't be read is named" with scenarios {
     expect run_command("work bk")
       == CommandResult { exit_code: 2, stderr: "chapters: \"bk/b\": no such file or folder\n" }
     expect run_command("work elsewhere").exit_code == 2
+  })
+}
+
+// Two chapters of front matter and one more, which all refer to each other. `growth` lengthens the
+// first.
+fn linked_chapters(growth: Int) -> List<Text> {
+  [
+    "START abcdefgh {citation("y")}\n{filler(6 + growth)}{citation("z")}{target("x")}",
+    "START {citation("z")}\n{filler(3)}{target("y")}",
+    "START {target("z")}{citation("x")}{citation("y")}",
+  ]
+}
+
+fn write_chapters(texts: [Text]) {
+  for i, name in ["a", "b", "c"] { write_file("bk/{name}", texts[i]) }
+}
+
+fn with_linked_book(scene: fn()) {
+  with_book(() => {
+    write_contents(`"front": ["a", "b"], "chapters": ["c"]`)
+    write_chapters(linked_chapters(0))
+    scene()
+  })
+}
+
+fn run_workers(count: Int) -> List<CommandResult> {
+  tasks.map_index(count, _ => run_command("work bk"))
+}
+
+test "workers that race all agree, and just one of them publishes" with scenarios {
+  with_linked_book(() => {
+    runs = simulate(only: [], () => run_workers(3))
+    expect runs.all(ran => ran.exit_code == 0 and ran.stdout.contains("settled"))
+    expect runs.sum(ran => ran.stdout.count("published")) == 1
+    expect runs.sum(ran => ran.stdout.count("it's new")) == 3
+    proofread(published(), linked_chapters(0), 2)
+  })
+}
+
+test "a reference that flips between chapters settles, whoever lays them out" with scenarios {
+  with_linked_book(() => {
+    // With "viii" the first chapter runs on to a third sheet, which moves the label to page x.
+    texts = [
+      "START abcdefghi {citation("y")}\n{filler(15)}",
+      "START\n{filler(11)}{target("y")}",
+      "START",
+    ]
+    write_chapters(texts)
+    runs = simulate(only: [], () => run_workers(2))
+    expect runs.all(
+      ran => ran.exit_code == 0 and ran.stdout.contains("4 columns are reserved for x")
+    )
+    proofread(published(), texts, 2)
+  })
+}
+
+test "an edit that's saved before the book is written is never missed" with scenarios {
+  with_linked_book(() => {
+    _ = work()
+    remove_file(book_file)
+    operation = each(1..=90)
+    (_, was_published) = sim.pause_at_file_operation(
+      operation,
+      1m,
+      () => work(),
+      _ => {
+        write_file("bk/a", linked_chapters(8)[0])
+        read_file(book_file) is not none
+      },
+    )
+
+    if operation == 90 { expect was_published is none }  // So no operation was left out.
+    if was_published != false { _ = work() }
+    proofread(published(), linked_chapters(if was_published is none { 0 } else { 8 }), 2)
+  })
+}
+
+test "a worker that's killed at any point leaves its chapter to another" with scenarios {
+  with_linked_book(() => {
+    runs = simulate(only: [:process_crash], () => run_workers(2))
+    survivors = runs.filter(ran => ran.exit_code != 137)
+    expect survivors.all(ran => ran.exit_code == 0)
+    if survivors.is_empty() { _ = work() }  // The simulation may kill both.
+    proofread(published(), linked_chapters(0), 2)
+  })
+}
+
+test "whatever fails, the book is the old or the new, and the next run finishes" with scenarios {
+  with_linked_book(() => {
+    _ = work()
+    before = published()
+    write_chapters(linked_chapters(8))
+    ran = simulate(() => run_command("work bk"))
+    if ran.exit_code == 0 or published() != before { proofread(published(), linked_chapters(8), 2) }
+
+    _ = work()
+    proofread(published(), linked_chapters(8), 2)
+  })
+}
+
+test "a galley that's damaged or lost is made again" with scenarios {
+  with_linked_book(() => {
+    _ = work()
+    galley = "bk/layout/galleys/{reports.digest("b").first_bytes(16)}-b"
+    saved = read_file(galley) else panic("it was posted")
+    write_file(galley, each("", saved.first_bytes(saved.size - 9), saved.replace("START", "SMART")))
+    expect work()[0] == "laid out b on 2 pages (it's new)"
+    proofread(published(), linked_chapters(0), 2)
+  })
+}
+
+type Name = x | y | z
+type Fragment = word(WordSize) | lines(LineCount) | cite(Name) | paragraph
+type WordSize = Int where 1 <= it <= 20
+type LineCount = Int where 0 <= it <= 6
+data Draft { before_label: Fragments, after_label: Fragments }
+type Fragments = List<Fragment> where it.size <= 12
+type FrontCount = Int where 0 <= it <= 2
+
+fn text_of(fragments: Fragments) -> Text {
+  fragments
+    .map(fragment => match fragment {
+      :word(size) => "{"w".repeat(size)} "
+      :lines(count) => filler(count)
+      :cite(name) => citation(name.name)
+      :paragraph => "\n\n"
+    })
+    .join("")
+}
+
+test "any book settles correctly, and again after it's rewritten" (
+  first: [Draft; 3],
+  second: [Draft; 3],
+  front_count: FrontCount,
+) with scenarios {
+  with_book(() => {
+    names = [`"a"`, `"b"`, `"c"`]
+    write_contents(
+      "\"front\": [{names[..front_count].join(",")}], \"chapters\": [{names[front_count..].join(",")}]"
+    )
+    for drafts in [first, second] {
+      texts = List.filled_by(3, i => {
+        "START {text_of(drafts[i].before_label)}{target(Name.all[i].name)}{text_of(drafts[i].after_label)}"
+      })
+
+      write_chapters(texts)
+      expect run_workers(2).all(ran => ran.exit_code == 0)
+      proofread(published(), texts, front_count)
+    }
   })
 }

@@ -1,0 +1,42 @@
+// Checks a printed book against its sources, as a reader would. It calls none of the program's
+// code.
+//
+// The sources mark a label as NAME={label:NAME}, and a reference as NAME@{page:NAME}, so that both
+// can be found in print. Each chapter's first word is START.
+
+pub fn target(name: Str) -> Text { "{name}=\{label:{name}} " }
+pub fn citation(name: Str) -> Text { "{name}@\{page:{name}} " }
+
+const roman = ["i", "ii", "iii", "iv", "v", "vi", "vii", "viii", "ix", "x"]
+
+// The first `front_count` of the chapters are numbered in roman.
+pub fn proofread(book: Str, chapters: [Text], front_count: Int = 0) {
+  var words = List<Text>(), folio_of = Map<Text, Text>(), started = 0
+  for index, page in book.split('\u{c}').list() {
+    printed = page.words().list()
+    if printed.has("START") {
+      expect printed[0] == "START" and index % 2 == 0
+      started += 1
+    }
+
+    folio = printed[printed.size - 1]
+    expect folio
+      == if started <= front_count {
+        "x".repeat(index / 10) + roman[index % 10]
+      } else {
+        "{index + 1}"
+      }
+
+    for word in printed[..printed.size - 1] {
+      words.push(word)
+      if word.strip_suffix("=") is some(name) { folio_of[name] = folio }
+    }
+  }
+
+  var expected = chapters.join("\n")
+  for name, folio in folio_of {
+    expected = expected.replace("\{label:{name}}", "").replace("\{page:{name}}", folio)
+  }
+
+  expect words.join(" ") == expected.words().list().join(" ")
+}
