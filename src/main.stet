@@ -14,6 +14,8 @@ type Action =
 
 Action is cli.Cli
 
+claim before declare_settled(_) { Worker.settle returned _ }
+
 fn run(action: Action) {
   match action {
     :work(book) => declare_settled(Worker(book.path()).settle())

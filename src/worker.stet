@@ -25,6 +25,10 @@ pub fn Worker.new(book_folder: Path) -> Worker {
 
 // Works until the published book is the one that the author's files now describe.
 pub fn Worker.settle(self) -> Settled {
+  claim if succeeds {
+    last Worker.confirm returned some(settled) and identical(settled, result)
+  }
+
   loop {
     @lay_out_stale_chapters()
     if @confirm() is some(settled) { return settled }
@@ -77,6 +81,22 @@ fn Worker.attempt(self, round: Round, view: Board, job: Job, edition: Digest) ->
 
 // Publishes the book if everything agrees. Returns none if there turns out to be more to do.
 fn Worker.confirm(self) -> Settled? {
+  // The galleys are read once every round has ended, and only published if none of them is stale.
+  claim before Exchange.read_galley(_, _, _) { Exchange.wait_for_standstill returned _ }
+  claim before Exchange.publish(_, _, _, _) { last Board.jobs returned jobs and jobs.is_empty() }
+
+  // It's only settled if the author's files are read again after that, and haven't changed.
+  claim if succeeds and result is not none { Exchange.publish returned _ }
+  claim if succeeds {
+    after Exchange.publish(_, _, _, _) returned _ { manuscript.read called }
+  }
+
+  claim if succeeds and result is not none {
+    every manuscript.read(_) returned reading {
+      last manuscript.read returned latest and reading == latest
+    }
+  }
+
   standstill = @exchange.wait_for_standstill()
   written = manuscript.read(@book_folder)
   var posted = List<Report?>(), chapters = List<List<Page>>()
