@@ -1,25 +1,48 @@
+// chapters build BOOK [--workers N]
 // chapters work BOOK
+// chapters assist BOOK
 //
 // Lays out a book's chapters, alongside any other workers, and publishes it once they all agree.
 import cli
 import io
 import printf
 import system
+import unix { Process }
+import ./crew
 import ./manuscript { BookError }
 import ./worker { Settled, Worker }
 
 // Lays out a book's chapters in separate processes, until they agree on their page numbers.
 type Action =
-  | work(book: cli.File)  // be one worker, beside any others
+  | build(book: cli.File, BuildOptions)  // start several workers, and publish the book
+  | work(book: cli.File)                 // be one worker, which may publish it
+  | assist(book: cli.File)               // be one worker, which leaves publishing to another
+
+data BuildOptions {
+  workers: WorkerCount?,  // how many processes to use, if not one for each processor
+}
+
+type WorkerCount = Int where it >= 1, "must be at least 1"
 
 Action is cli.Cli
+BuildOptions is cli.Cli { workers as "-j --workers N" }
 
 claim before declare_settled(_) { Worker.settle returned _ }
 
 fn run(action: Action) {
   match action {
+    :build(book, options) =>
+      declare_settled(build(book.path(), options.workers else Process.cpu_count()))
     :work(book) => declare_settled(Worker(book.path()).settle())
+    :assist(book) => Worker(book.path()).lay_out_stale_chapters()
   }
+}
+
+fn build(book_folder: Path, worker_count: WorkerCount) -> Settled {
+  helper_count = min(worker_count, manuscript.read(book_folder).sources.size) - 1
+  this_worker = Worker(book_folder)
+  crew.with_helpers(book_folder, helper_count, () => this_worker.lay_out_stale_chapters())
+  this_worker.settle()
 }
 
 fn declare_settled(settled: Settled) {

@@ -16,7 +16,7 @@ fn write_contents(lists: Str) {
 
 // Starts with a book of three short chapters, of which the first refers to the last.
 fn with_book(scene: fn()) {
-  scenarios.run(main, autostart: false, () => {
+  scenarios.run(main, autostart: false, other_programs: _ => main(), () => {
     write_contents(`"chapters": ["a", "b", "c"]`)
     write_file("bk/a", `Go to {page:x}.`)
     write_file("bk/b", "Middle")
@@ -255,5 +255,32 @@ test "any book settles correctly, and again after it's rewritten" (
       expect run_workers(2).all(ran => ran.exit_code == 0)
       proofread(published(), texts, front_count)
     }
+  })
+}
+
+test "build settles the book, even if its helpers are killed" with scenarios {
+  with_linked_book(() => {
+    ran = simulate(only: [:process_crash], () => run_command("build bk --workers 3"))
+    if ran.exit_code == 137 { return }  // It was killed itself.
+    expect ran.exit_code == 0 and ran.stdout.count("settled") == 1
+    proofread(published(), linked_chapters(0), 2)
+  })
+}
+
+test "build reports a mistake once, however many workers meet it" with scenarios {
+  with_book(() => {
+    write_file("bk/b", `{page:}`)
+    ran = run_command("build bk -j 3")
+    expect ran.exit_code == 1 and read_file(book_file) is none
+    expect ran.stderr
+      == "chapters: b:1: a label's name is made of letters, digits, '-', '_' and '.'\n"
+    expect run_command("build bk -j 0").exit_code == 2
+  })
+}
+
+test "a helper lays out the chapters, and leaves them for another to publish" with scenarios {
+  with_book(() => {
+    expect run_command("assist bk").exit_code == 0 and read_file(book_file) is none
+    expect work()[0] == "published the book"
   })
 }

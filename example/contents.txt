@@ -1,0 +1,7 @@
+# Contents
+
+Preface, page {page:preface}
+
+1. Rain, page {page:rain}
+
+2. Rivers, page {page:rivers}
