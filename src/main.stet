@@ -46,11 +46,12 @@ fn build(book_folder: Path, worker_count: WorkerCount) -> Settled {
 }
 
 fn declare_settled(settled: Settled) {
-  for note in settled.notes { Console.print(printf.replace_control_chars(note)) }
   chapters = settled.chapter_count.with_noun("chapter", "chapters")
-  Console.print(
-    "settled: {chapters} on {settled.page_count} pages, in {settled.book_file.display()}"
-  )
+  pages = settled.page_count.with_noun("page", "pages")
+  verdict = "settled: {chapters} on {pages}, in {settled.book_file.display()}"
+  for line in settled.notes + [verdict] {
+    io.write_stdout("{printf.replace_control_chars(line)}\n")
+  }
 }
 
 fn main() -> u8 {

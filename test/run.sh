@@ -26,6 +26,15 @@ expect_exit 0 "$PROGRAM" work book
 expect_text out 'settled: 2 chapters on 4 pages'
 expect_text book/layout/book.txt 'See page 3.'
 
+# Lost output is an error, even if it's only the verdict.
+expect_exit 2 sh -c '"$PROGRAM" work book > /dev/full'
+
+# A link in the layout folder can't turn publishing into overwriting a chapter.
+ln -sf ../a.txt book/layout/book.txt
+expect_exit 2 "$PROGRAM" build book
+expect_text book/a.txt 'See page {page:x}.'
+rm book/layout/book.txt
+
 echo 'Gone' > book/b.txt
 expect_exit 1 "$PROGRAM" work book
 expect_text err 'has no label'
