@@ -15,3 +15,25 @@
 5. The workers always finish, even if a reference keeps flipping or one of them is killed.
 6. A chapter is only laid out again if something that it assumed has changed.
 7. A run that fails or is killed leaves a whole book, old or new, and never touches my chapters.
+
+## Other rules that a user would notice
+- Page 1 is a right-hand page. Every chapter, even an empty or last one, takes whole sheets, and a
+  blank page still has its number.
+- Numbering doesn't restart after the front matter: page iv is followed by page 5. Roman numbers
+  above 3,999 are printed in digits.
+- A label goes with the word that it touches, or else the next word of its paragraph or heading, or
+  else the last. One that's alone in a paragraph goes with the chapter's next word, or else its last.
+- A label's name is made of letters, digits, `-`, `_` and `.`, and is matched exactly.
+- A label that's missing or repeated, an unknown `{mark}`, a control character or text that isn't
+  UTF-8 is a mistake. Nothing is published, and the last book stays.
+- Runs of spaces, tabs and line ends become one space. Lines are ragged right and never hyphenated,
+  but a word that's wider than the page is cut. A heading stays with the line below it, if they fit
+  on one page.
+- Any narrowing counts toward reserving room, even one from a number that only wandered while the book
+  was settling. Each reservation is printed. After any edit, a chapter's counts start again the next
+  time that it's laid out.
+- A chapter is a path below the book's folder, outside layout/, and is listed once.
+- A chapter is edited if its bytes differ, whatever its modification time.
+- A book that comes out the same isn't written again.
+- A worker that's suspended keeps its locks, so the others wait until it's resumed or killed.
+- `build` uses no more workers than there are chapters. If a helper dies, it says so and carries on.
