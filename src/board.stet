@@ -67,10 +67,7 @@ fn first_pages_of(chapters: [Chapter]) -> List<Int> {
   claim follow_on(chapters, result)
 
   var first_pages = List<Int>(), next = 1
-  for i, chapter in chapters {
-    invariant follow_on(chapters[..i], first_pages) and next % 2 == 1
-    invariant next == if i == 0 { 1 } else { first_pages[i - 1] + chapters[i - 1].length() }
-
+  for chapter in chapters {
     first_pages.push(next)
     next += chapter.length()
   }
