@@ -36,6 +36,13 @@ spec fn has_label_on(set: [Page], label: Str, folio: Folio) -> Bool {
 
 // Returns none if the pages break a rule.
 pub fn bind(take chapters: List<List<Page>>) -> Book? {
+  // No chapter's opening escapes the rule.
+  claim if result is some(bound) {
+    bound.openings.size == (old chapters).size and every i, opening in bound.openings {
+      opening == (old chapters)[..i].sum(chapter => chapter.size)
+    }
+  }
+
   var set = List<Page>(), openings = List<Size>()
   for chapter in take chapters {
     openings.push(set.size)
