@@ -14,6 +14,9 @@ pub data Galley { report: Report, pages: List<Page> }
 pub fn lay_out(view: Board, index: Size, source: [u8], edition: Digest) -> Galley {
   require index < view.chapters.size
 
+  // The report names the text that was really set, which may be newer than the one on the board.
+  claim if succeeds { result.report.source == reports.digest(source) }
+
   // The report tells the truth about the pages' numbers and labels.
   claim if succeeds { result.report.page_count == result.pages.size }
   claim if succeeds {

@@ -65,6 +65,13 @@ fn Worker.work_one_round(self) -> RoundEnd {
 
 // Returns true if the chapter now has a newer report than the board's, whoever made it.
 fn Worker.attempt(self, round: Round, view: Board, job: Job, edition: Digest) -> Bool {
+  // What's posted has the digest of the text that was just read, from this chapter's file.
+  claim before Exchange.post(_, _, _, galley) {
+    last manuscript.read_chapter(_, name) returned text
+      and name == view.chapters[job.index].name
+      and galley.report.source == reports.digest(text)
+  }
+
   chapter = view.chapters[job.index]
   held = @exchange.claim_chapter(chapter.name) else return false
   if @exchange.read_report(chapter.name) != chapter.report { return true }
