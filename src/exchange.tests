@@ -20,6 +20,21 @@ test "a chapter has one worker at a time" {
   expect shared_folder.claim_chapter("part/a") is not none
 }
 
+test "chapters whose paths differ in just one place have their own galleys and claims" {
+  long = "{"é".repeat(100)}/{"x".repeat(200)}"
+  (before, after) = (each("", "part", long), each("", "/introduction.txt", long))
+  (this, that) = each(("1", "2"), ("a", "A"), ("a/b", "a-b"), ("a", "aa"))
+  (first, second) = ("{before}{this}{after}", "{before}{that}{after}")
+
+  shared_folder = Exchange.open("bk")
+  held = shared_folder.claim_chapter(first) else panic("it's free")
+  shared_folder.post(shared_folder.begin_round(), held, sample_galley())
+  expect shared_folder.claim_chapter(second) is not none
+    and shared_folder.read_report(second) is none
+  expect shared_folder.read_report(first) == sample_galley().report
+  expect file_name(first).size <= 255  // Linux allows no longer name.
+}
+
 test "a standstill waits for every round, and so sees what they posted" {
   shared_folder = Exchange.open("bk")
   expect shared_folder.read_report("a") is none

@@ -72,6 +72,16 @@ test "only stale chapters are laid out again" with scenarios {
   })
 }
 
+test "chapters whose paths end alike are kept apart" with scenarios {
+  with_book(() => {
+    write_contents(`"chapters": ["part1/introduction.txt", "part2/introduction.txt"]`)
+    texts = ["START {citation("x")}", "START {target("x")}"]
+    for i, text in texts { write_file("bk/part{i + 1}/introduction.txt", text) }
+    _ = work()
+    proofread(published(), texts)
+  })
+}
+
 test "a reference that keeps flipping gets extra room, and the book settles" with scenarios {
   with_book(() => {
     write_contents(`"front": ["a"], "chapters": ["b"]`)
