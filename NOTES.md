@@ -27,8 +27,9 @@
 - A label that's missing or repeated, an unknown `{mark}`, a control character or text that isn't
   UTF-8 is a mistake. Nothing is published, and the last book stays.
 - Runs of spaces, tabs and line ends become one space. Lines are ragged right and never hyphenated,
-  but a word that's wider than the page is cut. A heading stays with the line below it, if they fit
-  on one page.
+  but a word that's wider than the page is cut. A label in such a word stays with the character before
+  it, or else the first. A single character that's wider than the page overruns its line.
+- A heading stays with the line below it, if they fit on one page.
 - Any narrowing counts toward reserving room, even one from a number that only wandered while the book
   was settling. Each reservation is printed. After any edit, a chapter's counts start again the next
   time that it's laid out.

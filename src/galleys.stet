@@ -95,7 +95,7 @@ fn places_in(set: [Page]) -> List<Place> {
 
 // A galley's file has three lines: a checksum, the report and the pages. Change this prefix along
 // with their layout, and files from other versions will simply be made again.
-const checksum_prefix = "galley-1 "
+const checksum_prefix = "galley-2 "
 
 pub fn Galley.encode(self) -> Text {
   body = "{json.encode(@report)}\n{json.encode(@pages)}\n"

@@ -51,8 +51,10 @@ fn Breaker.add_long_word(edit self, word: Word, inserts: Inserts) {
   }
 }
 
+// One character can be wider than the page. Cutting next to it mustn't leave its label behind.
 fn Breaker.add_wrapping(edit self, piece: Piece, inserts: Inserts) {
-  if not @has_room(width_of(piece, inserts)) { @end_line() }
+  width = width_of(piece, inserts)
+  if width > 0 and @line.width > 0 and not @has_room(width) { @end_line() }
   @line.add(piece, inserts)
 }
 

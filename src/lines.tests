@@ -41,3 +41,13 @@ test "widths are in columns, and an accent stays with its letter" {
   expect broken("本".repeat(11)) == ["本".repeat(10), "本"]
   expect broken("e\u{301}".repeat(21)) == ["e\u{301}".repeat(20), "e\u{301}"]
 }
+
+test "a label stays with a word that's cut" {
+  long = "x".repeat(20)
+  expect broken("a \{label:a}{long}\{label:b}y\{label:c}") == ["a", "<a>{long}<b>", "y<c>"]
+}
+
+test "a label stays with a single character that's wider than the page" {
+  wide = "\u{1100}".repeat(11)
+  expect broken("\{label:a}{wide}\{label:b} c") == ["<a>{wide}<b>", "c"]
+}

@@ -2,8 +2,8 @@ import unicode
 import ./lines { Insert }
 import ./pages { Reference }
 
-// Returns the text of each page. References to x print as 7.
-fn printed(source: Str, height: Rows = 4, first_page: Int = 1) -> List<Text> {
+// Sets pages of 20 columns. References to x print as 7.
+fn pages_of(source: Str, height: Rows = 4, first_page: Int = 1) -> List<Page> {
   var inserts = Map<Text, Insert>()
   inserts["x"] = Insert {
     reference: Reference { label: "x", folio: Folio { number: 7, numerals: :arabic } },
@@ -11,7 +11,11 @@ fn printed(source: Str, height: Rows = 4, first_page: Int = 1) -> List<Text> {
   }
 
   format = Format { width: 20, lines: height, numerals: :arabic }
-  set_pages(markup.parse(source), format, first_page, inserts).map(page => page.text(20))
+  set_pages(markup.parse(source), format, first_page, inserts)
+}
+
+fn printed(source: Str, height: Rows = 4, first_page: Int = 1) -> List<Text> {
+  pages_of(source, height, first_page).map(page => page.text(20))
 }
 
 test "a page has its number on the outer edge, and a blank one completes the sheet" {
@@ -58,4 +62,64 @@ test "every character is printed once and in order, on pages of the right size" 
   }
 
   expect ink == tokens.map(token => token.ink).join("")
+}
+
+// What stands on one side of a label. Hangul's leading consonants join into one character.
+table Side        | source: Str                 | char_count: Int {
+  nothing         | ""                          | 0
+  short           | "abc"                       | 3
+  whole_line      | "abcdefghijklmnopqrst"      | 20
+  too_long        | "abcdefghijklmnopqrstuvwxy" | 25
+  too_wide_to_cut | "ᄀᄀᄀᄀᄀᄀᄀᄀᄀᄀᄀ"    | 11
+  reference       | `{page:x}`                  | 1
+}
+
+type Step = label_between(Side, Side) | paragraph | title
+
+// Returns a chapter's text, and for each of its labels, which of the printed characters it goes
+// with. This follows the rule in NOTES.md.
+fn labeled_text(steps: [Step]) -> (Text, List<Int>) {
+  var text = "", anchors = List<Int>(), char_count = 0, waiting = 0, block_has_word = false
+  for step in steps {
+    :label_between(left, right) = step else {
+      text.add(if step is :title { "\n# " } else { "\n\n" })
+      if block_has_word { anchors.grow_by(replace(edit waiting, 0), char_count - 1) }
+      block_has_word = false
+      continue
+    }
+
+    text.add("{left.source}\{label:{anchors.size + waiting}}{right.source} ")
+    if left is :nothing and right is :nothing {
+      waiting += 1
+    } else {
+      anchors.grow_by(replace(edit waiting, 0), char_count)
+      anchors.push(char_count + max(left.char_count - 1, 0))
+      char_count += left.char_count + right.char_count
+      block_has_word = true
+    }
+  }
+
+  anchors.grow_by(waiting, char_count - 1)
+  (text, anchors)
+}
+
+test "every label is set once, on the same line as the character that it goes with" (
+  steps: List<Step>,
+) {
+  (text, anchors) = labeled_text(steps)
+  var line = 0, line_of_char = List<Int>(), line_of_label = List<Int>()
+  for item in pages_of(text).flat_map(page => page.items) {
+    match item {
+      :text(run) => line_of_char.grow_by(run.replace(" ", "").trim_chars("=").char_count(), line)
+      :reference(_) => line_of_char.push(line)
+      :label(name) => {
+        expect name == "{line_of_label.size}"
+        line_of_label.push(line)
+      }
+      :line_end => line += 1
+    }
+  }
+
+  // In a chapter with no words, the labels are on the first line.
+  expect line_of_label == anchors.map(anchor => if anchor < 0 { 0 } else { line_of_char[anchor] })
 }
