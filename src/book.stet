@@ -1,7 +1,7 @@
 // Binds the chapters' pages into a book. The rules are checked here on the pages themselves, so
 // they don't depend on the reports, or on how the workers came to agree.
 import ./folios { Folio }
-import ./pages { Columns, Page }
+import ./pages { Columns, Page, has_label }
 
 // `openings` has the index of each chapter's first page.
 pub type Book { pub readonly pages: List<Page>, pub readonly openings: List<Size> }
@@ -18,7 +18,7 @@ spec fn opens_on_the_right(set: [Page], openings: [Size]) -> Bool {
 }
 
 // Each reference prints the folio of a page that has its label.
-spec fn has_true_references(set: [Page]) -> Bool {
+pub spec fn has_true_references(set: [Page]) -> Bool {
   every page in set {
     every item in page.items {
       if item is :reference(reference) {
@@ -28,14 +28,45 @@ spec fn has_true_references(set: [Page]) -> Bool {
   }
 }
 
-spec fn has_label_on(set: [Page], label: Str, folio: Folio) -> Bool {
-  any page in set {
-    page.folio == folio and any item in page.items { item is :label(name) and name == label }
+pub spec fn has_label_on(set: [Page], label: Str, folio: Folio) -> Bool {
+  any page in set { page.folio == folio and has_label(page, label) }
+}
+
+// The chapters keep the rules, and no label is on two pages.
+pub spec fn can_be_bound(chapters: [List<Page>]) -> Bool {
+  are_numbered_in_turn(chapters)
+    and has_true_references(joined(chapters))
+    and has_each_label_on_one_page(joined(chapters))
+}
+
+pub spec fn joined(chapters: [List<Page>]) -> [Page] { chapters.flat_map(chapter => chapter) }
+
+pub spec fn pages_in(chapters: [List<Page>]) -> Int { chapters.sum(chapter => chapter.size) }
+
+pub spec fn are_numbered_in_turn(chapters: [List<Page>]) -> Bool {
+  every i, chapter in chapters {
+    chapter.size > 0 and pages_in(chapters[..i]) % 2 == 0 and every offset, page in chapter {
+      page.folio.number == pages_in(chapters[..i]) + offset + 1
+    }
+  }
+}
+
+pub spec fn has_each_label_on_one_page(set: [Page]) -> Bool {
+  every page in set {
+    every other in set {
+      every item in page.items {
+        if item is :label(label) and has_label(other, label) { other.folio == page.folio }
+      }
+    }
   }
 }
 
 // Returns none if the pages break a rule.
 pub fn bind(take chapters: List<List<Page>>) -> Book? {
+  // Good pages are accepted, and the book has just those pages, as they were and in order.
+  claim if can_be_bound(old chapters) { result is not none }
+  claim if result is some(bound) { bound.pages == joined(old chapters) }
+
   // No chapter's opening escapes the rule.
   claim if result is some(bound) {
     bound.openings.size == (old chapters).size and every i, opening in bound.openings {
@@ -44,7 +75,14 @@ pub fn bind(take chapters: List<List<Page>>) -> Book? {
   }
 
   var set = List<Page>(), openings = List<Size>()
-  for chapter in take chapters {
+  for i, chapter in take chapters {
+    invariant set == joined((old chapters)[..i])
+    invariant set.size == pages_in((old chapters)[..i])
+    invariant if are_numbered_in_turn(old chapters) { has_no_gaps(set) }
+    invariant if are_numbered_in_turn(old chapters) {
+      every index in openings { index < set.size and index % 2 == 0 }
+    }
+
     openings.push(set.size)
     set.append(chapter)
   }
@@ -57,6 +95,7 @@ pub fn bind(take chapters: List<List<Page>>) -> Book? {
 
 fn references_are_true(set: [Page]) -> Bool {
   claim if result { has_true_references(set) }
+  claim if has_true_references(set) and has_each_label_on_one_page(set) { result }
 
   labels = find_labels(set)
   for page in set {
@@ -72,6 +111,11 @@ fn references_are_true(set: [Page]) -> Bool {
 
 fn find_labels(set: [Page]) -> Map<Text, Folio> {
   claim every label, folio in result { has_label_on(set, label, folio) }
+  claim every page in set {
+    every item in page.items {
+      if item is :label(label) { result.has(label) }
+    }
+  }
 
   var found = Map<Text, Folio>()
   for page in set {

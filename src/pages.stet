@@ -18,6 +18,10 @@ pub data Page { folio: Folio, items: List<Item> }
 
 pub Page is Json
 
+pub spec fn has_label(page: Page, label: Str) -> Bool {
+  any item in page.items { item is :label(name) and name == label }
+}
+
 pub fn Reference.text(self) -> Text { @folio?.text() else "?" }
 
 // The page's number is at its foot, on the outer edge.
