@@ -37,7 +37,7 @@ pub fn lay_out(view: Board, index: Size, source: [u8], edition: Digest) -> Galle
     reference = Reference { label, folio: view.label_folios.get(label) }
     slot = (earlier_slots.get(label) else Slot {}).fitted(reference.text().size)
     assumptions.push(Assumption { label, folio: reference.folio, slot })
-    inserts[label] = Insert { reference, width: slot.width }
+    inserts[label] = Insert { folio: reference.folio, width: slot.width }
   }
 
   set = typeset.set_pages(blocks, chapter.format, first_page, inserts)

@@ -1,11 +1,13 @@
 // Breaks a block's words into lines.
 import unicode
+import ./folios { Folio }
+import ./ink { Mark }
 import ./markup { Piece, Word }
 import ./pages { Columns, Item, Reference }
 
 // What a reference prints, and how many columns of its line it takes. Any that it doesn't fill are
 // left at the end of the line.
-pub data Insert { reference: Reference, width: Int }
+pub data Insert { folio: Folio?, width: Int }
 
 // There is one for each label that the text refers to.
 pub type Inserts = Map<Text, Insert>
@@ -14,9 +16,20 @@ pub data Line { items: List<Item> = [], width: Int = 0 }
 
 type Breaker { width: Columns, finished: List<Line> = [], line: Line = Line {} }
 
+pub spec fn ink_of(broken: [Line]) -> [Mark] { broken.flat_map(line => ink.of_items(line.items)) }
+
+spec fn ink_so_far(breaker: Breaker) -> [Mark] {
+  ink_of(breaker.finished) + ink.of_items(breaker.line.items)
+}
+
 pub fn break_into_lines(words: [Word], width: Columns, inserts: Inserts) -> List<Line> {
+  // Every character, label and reference is on the lines, once and in order.
+  claim ink_of(result) == ink.of_words(words)
+
   var breaker = Breaker { width }
-  for word in words {
+  for i, word in words {
+    invariant ink_so_far(breaker) == ink.of_words(words[..i])
+
     word_width = word.sum(piece => width_of(piece, inserts))
     if not breaker.line.items.is_empty() {
       if breaker.has_room(1 + word_width) {
@@ -27,7 +40,7 @@ pub fn break_into_lines(words: [Word], width: Columns, inserts: Inserts) -> List
     }
 
     if word_width <= width {
-      for piece in word { breaker.line.add(piece, inserts) }
+      breaker.line.add_word(word, inserts)
     } else {
       breaker.add_long_word(word, inserts)
     }
@@ -38,39 +51,71 @@ pub fn break_into_lines(words: [Word], width: Columns, inserts: Inserts) -> List
 }
 
 fn Breaker.has_room(self, columns: Int) -> Bool { @line.width + columns <= @width }
-fn Breaker.end_line(edit self) { @finished.push(replace(edit @line, Line {})) }
+
+fn Breaker.end_line(edit self) {
+  claim ink_so_far(self) == ink_so_far(old self)
+
+  @finished.push(replace(edit @line, Line {}))
+}
 
 // A word that's wider than the page is cut between two characters, but never inside a page number.
 fn Breaker.add_long_word(edit self, word: Word, inserts: Inserts) {
+  claim ink_so_far(self) == ink_so_far(old self) + ink.of_word(word)
+
   for piece in word {
     if piece is :text(text) {
-      for character in unicode.graphemes(text) { @add_wrapping(:text(character), inserts) }
+      @add_characters(text, inserts)
     } else {
       @add_wrapping(piece, inserts)
     }
   }
 }
 
+fn Breaker.add_characters(edit self, text: Str, inserts: Inserts) {
+  claim ink_so_far(self) == ink_so_far(old self) + ink.of_text(text)
+
+  var characters = unicode.graphemes(text)
+  while not characters.rest.is_empty() {
+    invariant ink_so_far(self) + ink.of_text(characters.rest)
+      == ink_so_far(old self) + ink.of_text(text)
+
+    character = characters.next() else panic("text that isn't empty has a first character")
+    @add_wrapping(:text(character), inserts)
+  }
+}
+
 // One character can be wider than the page. Cutting next to it mustn't leave its label behind.
 fn Breaker.add_wrapping(edit self, piece: Piece, inserts: Inserts) {
+  claim ink_so_far(self) == ink_so_far(old self) + ink.of_piece(piece)
+
   width = width_of(piece, inserts)
   if width > 0 and @line.width > 0 and not @has_room(width) { @end_line() }
   @line.add(piece, inserts)
 }
 
+fn Line.add_word(edit self, word: Word, inserts: Inserts) {
+  claim ink.of_items(@items) == ink.of_items(old @items) + ink.of_word(word)
+
+  for piece in word { @add(piece, inserts) }
+}
+
 fn Line.add(edit self, piece: Piece, inserts: Inserts) {
+  claim ink.of_items(@items) == ink.of_items(old @items) + ink.of_piece(piece)
+
   match piece {
     :text(text) => @add_text(text, unicode.display_width(text))
     :label(name) => @items.push(:label(name))
     :reference(name) => {
       insert = insert_for(name, inserts)
-      @items.push(:reference(insert.reference))
+      @items.push(:reference(Reference { label: name, folio: insert.folio }))
       @width += insert.width
     }
   }
 }
 
 fn Line.add_text(edit self, text: Str, width: Int) {
+  claim ink.of_items(@items) == ink.of_items(old @items) + ink.of_text(text)
+
   if edit @items.last() is some(:text(run)) { run.add(text) } else { @items.push(:text(text)) }
   @width += width
 }

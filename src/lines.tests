@@ -1,10 +1,7 @@
-import ./folios { Folio }
-
 // Breaks one paragraph at 20 columns. References to x print as 12, and take `reserved` columns.
 fn broken(source: Str, reserved: Int = 2) -> List<Text> {
-  reference = Reference { label: "x", folio: Folio { number: 12, numerals: :arabic } }
   var inserts = Map<Text, Insert>()
-  inserts["x"] = Insert { reference, width: reserved }
+  inserts["x"] = Insert { folio: Folio { number: 12, numerals: :arabic }, width: reserved }
   break_into_lines(markup.parse(source)[0].words, 20, inserts)
     .map(line => { line.items.map(item => show(item)).join("") })
 }

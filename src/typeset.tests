@@ -1,15 +1,10 @@
 import unicode
 import ./lines { Insert }
-import ./pages { Reference }
 
 // Sets pages of 20 columns. References to x print as 7.
 fn pages_of(source: Str, height: Rows = 4, first_page: Int = 1) -> List<Page> {
   var inserts = Map<Text, Insert>()
-  inserts["x"] = Insert {
-    reference: Reference { label: "x", folio: Folio { number: 7, numerals: :arabic } },
-    width: 1,
-  }
-
+  inserts["x"] = Insert { folio: Folio { number: 7, numerals: :arabic }, width: 1 }
   format = Format { width: 20, lines: height, numerals: :arabic }
   set_pages(markup.parse(source), format, first_page, inserts)
 }
