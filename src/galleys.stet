@@ -1,6 +1,7 @@
 // Lays out one chapter on what the board says about the others.
 import json { Json }
 import ./board { Board }
+import ./ink
 import ./lines { Insert }
 import ./markup { Block }
 import ./pages { Page, Reference }
@@ -16,6 +17,11 @@ pub fn lay_out(view: Board, index: Size, source: [u8], edition: Digest) -> Galle
 
   // The report names the text that was really set, which may be newer than the one on the board.
   claim if succeeds { result.report.source == reports.digest(source) }
+
+  // All that's in that text is on the pages, once and in order.
+  claim if succeeds and markup.parse(source) returns parsed {
+    ink.of_pages(result.pages) == ink.of_blocks(parsed)
+  }
 
   // The report tells the truth about the pages' numbers and labels.
   claim if succeeds { result.report.page_count == result.pages.size }
@@ -95,7 +101,7 @@ fn places_in(set: [Page]) -> List<Place> {
 
 // A galley's file has three lines: a checksum, the report and the pages. Change this prefix along
 // with their layout, and files from other versions will simply be made again.
-const checksum_prefix = "galley-2 "
+const checksum_prefix = "galley-3 "
 
 pub fn Galley.encode(self) -> Text {
   body = "{json.encode(@report)}\n{json.encode(@pages)}\n"

@@ -19,14 +19,16 @@ pub spec fn of_piece(piece: Piece) -> [Mark] {
 
 pub spec fn of_word(word: [Piece]) -> [Mark] { word.flat_map(piece => of_piece(piece)) }
 pub spec fn of_words(words: [Word]) -> [Mark] { words.flat_map(word => of_word(word)) }
+pub spec fn of_blocks(blocks: [Block]) -> [Mark] { blocks.flat_map(block => of_words(block.words)) }
 
 pub spec fn of_item(item: Item) -> [Mark] {
   match item {
     :text(text) => of_text(text)
     :label(name) => [Mark.label(name)]
     :reference(reference) => [Mark.reference(reference.label)]
-    :line_end => []
+    :underline(_) | :line_end => []
   }
 }
 
 pub spec fn of_items(items: [Item]) -> [Mark] { items.flat_map(item => of_item(item)) }
+pub spec fn of_pages(set: [Page]) -> [Mark] { set.flat_map(page => of_items(page.items)) }

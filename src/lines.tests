@@ -8,7 +8,7 @@ fn broken(source: Str, reserved: Int = 2) -> List<Text> {
 
 fn show(item: Item) -> Text {
   match item {
-    :text(text) => text
+    :text(text) | :underline(text) => text
     :label(name) => "<{name}>"
     :reference(reference) => reference.text()
     :line_end => "\n"

@@ -13,7 +13,7 @@ pub data Format { width: Columns, lines: Rows, numerals: Numerals }
 // The folio is none while nobody has said where the label is.
 pub data Reference { label: Text, folio: Folio? }
 
-pub type Item = text(Text) | label(Text) | reference(Reference) | line_end
+pub type Item = text(Text) | label(Text) | reference(Reference) | underline(Text) | line_end
 pub data Page { folio: Folio, items: List<Item> }
 
 pub Page is Json
@@ -29,7 +29,7 @@ pub fn Page.text(self, width: Columns) -> Text {
   var printed = ""
   for item in @items {
     match item {
-      :text(text) => printed.add(text)
+      :text(text) | :underline(text) => printed.add(text)
       :label(_) => {}
       :reference(reference) => printed.add(reference.text())
       :line_end => printed.add("\n")

@@ -1,5 +1,6 @@
 // Sets a chapter's blocks into numbered pages.
 import ./folios { Folio }
+import ./ink { Mark }
 import ./lines { Inserts, Line }
 import ./markup { Block, Style }
 import ./pages { Columns, Format, Item, Page, Rows }
@@ -7,17 +8,25 @@ import ./pages { Columns, Format, Item, Page, Rows }
 // A heading's rows are kept with the next, so that it isn't left at the foot of a page.
 data Row { items: List<Item>, keeps_with_next: Bool }
 
+spec fn ink_of_rows(rows: [Row]) -> [Mark] { rows.flat_map(row => ink.of_items(row.items)) }
+spec fn ink_of_groups(groups: [List<Row>]) -> [Mark] { groups.flat_map(rows => ink_of_rows(rows)) }
+
 // A chapter takes whole sheets, so that the next one starts on the right too. If its text ends on a
 // right-hand page, the back of that is blank.
 pub fn set_pages(blocks: [Block], format: Format, first_page: Int, inserts: Inserts) -> List<Page> {
   claim result.size > 0 and result.size % 2 == 0
   claim every offset, page in result { page.folio.number == first_page + offset }
 
+  // Every character, label and reference is on the pages, once and in order.
+  claim ink.of_pages(result) == ink.of_blocks(blocks)
+
   var bodies = break_into_pages(rows_of(blocks, format.width, inserts), format.lines)
   if bodies.size % 2 == 1 { bodies.push([]) }
 
   var numbered = List<Page>()
   for offset, body in bodies {
+    invariant ink.of_pages(numbered) == ink_of_groups(bodies[..offset])
+
     folio = Folio { number: first_page + offset, numerals: format.numerals }
     numbered.push(Page { folio, items: fill_page(body, format.lines) })
   }
@@ -26,20 +35,27 @@ pub fn set_pages(blocks: [Block], format: Format, first_page: Int, inserts: Inse
 }
 
 fn rows_of(blocks: [Block], width: Columns, inserts: Inserts) -> List<Row> {
+  claim ink_of_rows(result) == ink.of_blocks(blocks)
+
   var rows = List<Row>()
-  for block in blocks {
+  for i, block in blocks {
+    invariant ink_of_rows(rows) == ink.of_blocks(blocks[..i])
+
     if rows.last() is some(above) {
       rows.push(Row { items: [], keeps_with_next: above.keeps_with_next })
     }
 
     broken = lines.break_into_lines(block.words, width, inserts)
     rule = underline(block.style, broken)
-    for line in take broken {
+    spec (earlier, all_lines) = (rows, broken)
+    for j, line in take broken {
+      invariant ink_of_rows(rows) == ink_of_rows(earlier) + lines.ink_of(all_lines[..j])
+
       rows.push(Row { items: line.items, keeps_with_next: rule is not none })
     }
 
     if rule is some(text) {
-      rows.push(Row { items: [:text(text)], keeps_with_next: true })
+      rows.push(Row { items: [:underline(text)], keeps_with_next: true })
     }
   }
 
@@ -58,13 +74,20 @@ fn underline(style: Style, heading: [Line]) -> Text? {
 
 fn break_into_pages(take rows: List<Row>, height: Rows) -> List<List<Row>> {
   claim result.size > 0
+  claim ink_of_groups(result) == ink_of_rows(old rows)
 
   var full = List<List<Row>>(), page = List<Row>()
   groups = groups_of(rows)
-  for group in take groups {
+  spec all_groups = groups
+  for i, group in take groups {
+    invariant ink_of_groups(full) + ink_of_rows(page) == ink_of_groups(all_groups[..i])
+
     if not page.is_empty() and page.size + group.size > height { full.push(replace(edit page, [])) }
 
-    for row in take group {
+    for j, row in take group {
+      invariant ink_of_groups(full) + ink_of_rows(page)
+        == ink_of_groups(all_groups[..i]) + ink_of_rows(all_groups[i][..j])
+
       if page.size == height { full.push(replace(edit page, [])) }
 
       // The gap between two blocks isn't needed at the top of a page.
@@ -78,6 +101,8 @@ fn break_into_pages(take rows: List<Row>, height: Rows) -> List<List<Row>> {
 
 // Divides the rows into runs that should share a page.
 fn groups_of(take rows: List<Row>) -> List<List<Row>> {
+  claim ink_of_groups(result) == ink_of_rows(old rows)
+
   var groups = List<List<Row>>(), group = List<Row>()
   for row in take rows {
     ends_group = not row.keeps_with_next
@@ -91,12 +116,16 @@ fn groups_of(take rows: List<Row>) -> List<List<Row>> {
 
 // Ends each row, and adds empty ones down to the foot of the page.
 fn fill_page(rows: [Row], height: Rows) -> List<Item> {
+  claim ink.of_items(result) == ink_of_rows(rows)
+
   var items = List<Item>()
-  for row in rows {
+  for i, row in rows {
+    invariant ink.of_items(items) == ink_of_rows(rows[..i])
+
     items.extend(row.items)
     items.push(:line_end)
   }
 
-  items.grow_by(height - rows.size, :line_end)
+  for _ in rows.size..height { items.push(:line_end) }
   items
 }

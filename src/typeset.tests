@@ -105,12 +105,13 @@ test "every label is set once, on the same line as the character that it goes wi
   var line = 0, line_of_char = List<Int>(), line_of_label = List<Int>()
   for item in pages_of(text).flat_map(page => page.items) {
     match item {
-      :text(run) => line_of_char.grow_by(run.replace(" ", "").trim_chars("=").char_count(), line)
+      :text(run) => line_of_char.grow_by(run.replace(" ", "").char_count(), line)
       :reference(_) => line_of_char.push(line)
       :label(name) => {
         expect name == "{line_of_label.size}"
         line_of_label.push(line)
       }
+      :underline(_) => {}
       :line_end => line += 1
     }
   }
