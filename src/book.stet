@@ -79,9 +79,6 @@ pub fn bind(take chapters: List<List<Page>>) -> Book? {
     invariant set == joined((old chapters)[..i])
     invariant set.size == pages_in((old chapters)[..i])
     invariant if are_numbered_in_turn(old chapters) { has_no_gaps(set) }
-    invariant if are_numbered_in_turn(old chapters) {
-      every index in openings { index < set.size and index % 2 == 0 }
-    }
 
     openings.push(set.size)
     set.append(chapter)

@@ -32,3 +32,41 @@ pub spec fn of_item(item: Item) -> [Mark] {
 
 pub spec fn of_items(items: [Item]) -> [Mark] { items.flat_map(item => of_item(item)) }
 pub spec fn of_pages(set: [Page]) -> [Mark] { set.flat_map(page => of_items(page.items)) }
+
+// `run` is somewhere in `marks`, in one piece.
+pub spec fn has_run(marks: [Mark], run: [Mark]) -> Bool {
+  opaque
+
+  any at in 0..=marks.size - run.size { marks[at..at + run.size] == run }
+}
+
+pub spec fn has_word(items: [Item], word: [Piece]) -> Bool {
+  has_run(of_items(items), of_word(word))
+}
+
+pub proof fn ends_with_run(before: [Mark], run: [Mark]) { claim has_run(before + run, run) }
+
+pub proof fn keeps_run(marks: [Mark], after: [Mark], run: [Mark]) {
+  about has_run(marks + after, run)
+  claim if has_run(marks, run) { has_run(marks + after, run) }
+}
+
+pub proof fn has_inner_run(marks: [Mark], outer: [Mark], inner: [Mark]) {
+  claim if has_run(marks, outer) and has_run(outer, inner) { has_run(marks, inner) }
+
+  prove every i in 0..=marks.size - outer.size {
+    every j in 0..=outer.size - inner.size {
+      if marks[i..i + outer.size] == outer and outer[j..j + inner.size] == inner {
+        has_run(marks, inner)
+      }
+    }
+  } by {
+    run_is_at(marks, inner, i + j)
+  }
+}
+
+proof fn run_is_at(marks: [Mark], run: [Mark], at: Int) {
+  claim if 0 <= at <= marks.size - run.size and marks[at..at + run.size] == run {
+    has_run(marks, run)
+  }
+}

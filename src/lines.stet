@@ -22,15 +22,47 @@ spec fn ink_so_far(breaker: Breaker) -> [Mark] {
   ink_of(breaker.finished) + ink.of_items(breaker.line.items)
 }
 
+// The word is no wider than the page.
+pub spec fn fits(word: [Piece], width: Int, inserts: Inserts) -> Bool {
+  word.sum(piece => match piece {
+    :text(text) => unicode.display_width(text)
+    :label(_) => 0
+    :reference(name) => inserts.get(name)?.width else 0
+  }) <= width
+}
+
+spec fn has_whole(broken: [Line], word: [Piece]) -> Bool {
+  any line in broken { ink.has_word(line.items, word) }
+}
+
+spec fn has_set_whole(breaker: Breaker, word: [Piece]) -> Bool {
+  has_whole(breaker.finished, word) or ink.has_word(breaker.line.items, word)
+}
+
+spec fn keeps_whole_words(before: Breaker, after: Breaker) -> Bool {
+  every word: Word {
+    if has_set_whole(before, word) { has_set_whole(after, word) }
+  }
+}
+
 pub fn break_into_lines(words: [Word], width: Columns, inserts: Inserts) -> List<Line> {
   // Every character, label and reference is on the lines, once and in order.
   claim ink_of(result) == ink.of_words(words)
 
+  // A word that fits is all on one line, with its labels.
+  claim every word in words {
+    if fits(word, width, inserts) { has_whole(result, word) }
+  }
+
   var breaker = Breaker { width }
   for i, word in words {
     invariant ink_so_far(breaker) == ink.of_words(words[..i])
+    invariant every done in words[..i] {
+      if fits(done, width, inserts) { has_set_whole(breaker, done) }
+    }
 
     word_width = word.sum(piece => width_of(piece, inserts))
+    prove fits(word, width, inserts) == (word_width <= width)
     if not breaker.line.items.is_empty() {
       if breaker.has_room(1 + word_width) {
         breaker.line.add_text(" ", 1)
@@ -54,6 +86,7 @@ fn Breaker.has_room(self, columns: Int) -> Bool { @line.width + columns <= @widt
 
 fn Breaker.end_line(edit self) {
   claim ink_so_far(self) == ink_so_far(old self)
+  claim keeps_whole_words(old self, self)
 
   @finished.push(replace(edit @line, Line {}))
 }
@@ -61,6 +94,7 @@ fn Breaker.end_line(edit self) {
 // A word that's wider than the page is cut between two characters, but never inside a page number.
 fn Breaker.add_long_word(edit self, word: Word, inserts: Inserts) {
   claim ink_so_far(self) == ink_so_far(old self) + ink.of_word(word)
+  claim keeps_whole_words(old self, self)
 
   for piece in word {
     if piece is :text(text) {
@@ -73,6 +107,7 @@ fn Breaker.add_long_word(edit self, word: Word, inserts: Inserts) {
 
 fn Breaker.add_characters(edit self, text: Str, inserts: Inserts) {
   claim ink_so_far(self) == ink_so_far(old self) + ink.of_text(text)
+  claim keeps_whole_words(old self, self)
 
   var characters = unicode.graphemes(text)
   while not characters.rest.is_empty() {
@@ -87,6 +122,7 @@ fn Breaker.add_characters(edit self, text: Str, inserts: Inserts) {
 // One character can be wider than the page. Cutting next to it mustn't leave its label behind.
 fn Breaker.add_wrapping(edit self, piece: Piece, inserts: Inserts) {
   claim ink_so_far(self) == ink_so_far(old self) + ink.of_piece(piece)
+  claim keeps_whole_words(old self, self)
 
   width = width_of(piece, inserts)
   if width > 0 and @line.width > 0 and not @has_room(width) { @end_line() }
@@ -95,8 +131,10 @@ fn Breaker.add_wrapping(edit self, piece: Piece, inserts: Inserts) {
 
 fn Line.add_word(edit self, word: Word, inserts: Inserts) {
   claim ink.of_items(@items) == ink.of_items(old @items) + ink.of_word(word)
+  claim ink.has_word(@items, word)
 
   for piece in word { @add(piece, inserts) }
+  proof ink.ends_with_run(ink.of_items(old @items), ink.of_word(word))
 }
 
 fn Line.add(edit self, piece: Piece, inserts: Inserts) {

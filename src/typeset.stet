@@ -2,7 +2,7 @@
 import ./folios { Folio }
 import ./ink { Mark }
 import ./lines { Inserts, Line }
-import ./markup { Block, Style }
+import ./markup { Block, Piece, Style, Word }
 import ./pages { Columns, Format, Item, Page, Rows }
 
 // A heading's rows are kept with the next, so that it isn't left at the foot of a page.
@@ -10,6 +10,17 @@ data Row { items: List<Item>, keeps_with_next: Bool }
 
 spec fn ink_of_rows(rows: [Row]) -> [Mark] { rows.flat_map(row => ink.of_items(row.items)) }
 spec fn ink_of_groups(groups: [List<Row>]) -> [Mark] { groups.flat_map(rows => ink_of_rows(rows)) }
+
+spec fn has_whole(rows: [Row], word: [Piece]) -> Bool {
+  any row in rows { ink.has_word(row.items, word) }
+}
+
+// Each of the rows is in one of the groups, unless it's blank.
+spec fn has_rows(groups: [List<Row>], rows: [Row]) -> Bool {
+  every row in rows {
+    row.items.is_empty() or any group in groups { group.has(row) }
+  }
+}
 
 // A chapter takes whole sheets, so that the next one starts on the right too. If its text ends on a
 // right-hand page, the back of that is blank.
@@ -20,14 +31,29 @@ pub fn set_pages(blocks: [Block], format: Format, first_page: Int, inserts: Inse
   // Every character, label and reference is on the pages, once and in order.
   claim ink.of_pages(result) == ink.of_blocks(blocks)
 
+  // A word that fits is all on one page, with its labels.
+  claim every block in blocks {
+    every word in block.words {
+      if lines.fits(word, format.width, inserts) {
+        any page in result { ink.has_word(page.items, word) }
+      }
+    }
+  }
+
   var bodies = break_into_pages(rows_of(blocks, format.width, inserts), format.lines)
   if bodies.size % 2 == 1 { bodies.push([]) }
 
   var numbered = List<Page>()
   for offset, body in bodies {
     invariant ink.of_pages(numbered) == ink_of_groups(bodies[..offset])
+    invariant every i in 0..offset {
+      every word: Word {
+        if has_whole(bodies[i], word) { ink.has_word(numbered[i].items, word) }
+      }
+    }
 
     folio = Folio { number: first_page + offset, numerals: format.numerals }
+    proof keeps_words_whole(body)
     numbered.push(Page { folio, items: fill_page(body, format.lines) })
   }
 
@@ -36,10 +62,20 @@ pub fn set_pages(blocks: [Block], format: Format, first_page: Int, inserts: Inse
 
 fn rows_of(blocks: [Block], width: Columns, inserts: Inserts) -> List<Row> {
   claim ink_of_rows(result) == ink.of_blocks(blocks)
+  claim every block in blocks {
+    every word in block.words {
+      if lines.fits(word, width, inserts) { has_whole(result, word) }
+    }
+  }
 
   var rows = List<Row>()
   for i, block in blocks {
     invariant ink_of_rows(rows) == ink.of_blocks(blocks[..i])
+    invariant every done in blocks[..i] {
+      every word in done.words {
+        if lines.fits(word, width, inserts) { has_whole(rows, word) }
+      }
+    }
 
     if rows.last() is some(above) {
       rows.push(Row { items: [], keeps_with_next: above.keeps_with_next })
@@ -50,6 +86,8 @@ fn rows_of(blocks: [Block], width: Columns, inserts: Inserts) -> List<Row> {
     spec (earlier, all_lines) = (rows, broken)
     for j, line in take broken {
       invariant ink_of_rows(rows) == ink_of_rows(earlier) + lines.ink_of(all_lines[..j])
+      invariant rows.size == earlier.size + j and earlier.is_prefix_of(rows)
+      invariant every k in 0..j { rows[earlier.size + k].items == all_lines[k].items }
 
       rows.push(Row { items: line.items, keeps_with_next: rule is not none })
     }
@@ -75,18 +113,22 @@ fn underline(style: Style, heading: [Line]) -> Text? {
 fn break_into_pages(take rows: List<Row>, height: Rows) -> List<List<Row>> {
   claim result.size > 0
   claim ink_of_groups(result) == ink_of_rows(old rows)
+  claim has_rows(result, old rows)
 
   var full = List<List<Row>>(), page = List<Row>()
   groups = groups_of(rows)
   spec all_groups = groups
   for i, group in take groups {
     invariant ink_of_groups(full) + ink_of_rows(page) == ink_of_groups(all_groups[..i])
+    invariant every done in all_groups[..i] { has_rows(full + [page], done) }
 
     if not page.is_empty() and page.size + group.size > height { full.push(replace(edit page, [])) }
 
     for j, row in take group {
       invariant ink_of_groups(full) + ink_of_rows(page)
         == ink_of_groups(all_groups[..i]) + ink_of_rows(all_groups[i][..j])
+      invariant every done in all_groups[..i] { has_rows(full + [page], done) }
+      invariant has_rows(full + [page], all_groups[i][..j])
 
       if page.size == height { full.push(replace(edit page, [])) }
 
@@ -102,6 +144,7 @@ fn break_into_pages(take rows: List<Row>, height: Rows) -> List<List<Row>> {
 // Divides the rows into runs that should share a page.
 fn groups_of(take rows: List<Row>) -> List<List<Row>> {
   claim ink_of_groups(result) == ink_of_rows(old rows)
+  claim has_rows(result, old rows)
 
   var groups = List<List<Row>>(), group = List<Row>()
   for row in take rows {
@@ -128,4 +171,21 @@ fn fill_page(rows: [Row], height: Rows) -> List<Item> {
 
   for _ in rows.size..height { items.push(:line_end) }
   items
+}
+
+proof fn keeps_words_whole(rows: [Row]) {
+  claim every word: Word {
+    if has_whole(rows, word) { ink.has_run(ink_of_rows(rows), ink.of_word(word)) }
+  }
+
+  if rows.last() is some(last) {
+    above = rows[..rows.size - 1]
+    keeps_words_whole(above)
+    ink.ends_with_run(ink_of_rows(above), ink.of_items(last.items))
+    prove every word: Word {
+      if has_whole(rows, word) { ink.has_run(ink_of_rows(rows), ink.of_word(word)) }
+    } by {
+      ink.has_inner_run(ink_of_rows(rows), ink.of_items(last.items), ink.of_word(word))
+    }
+  }
 }
