@@ -4,13 +4,53 @@ import ./board { Board }
 import ./ink
 import ./lines { Insert }
 import ./markup { Block }
-import ./pages { Page, Reference }
+import ./pages { Page, Reference, has_label }
 import ./reports { Assumption, Digest, Place, Report }
 import ./slots { Slot }
 import ./typeset
 
 // A chapter's pages, and the report on them.
 pub data Galley { report: Report, pages: List<Page> }
+
+// The report tells the whole truth about the pages' numbers, labels and references.
+pub spec fn is_truthful(report: Report, set: [Page]) -> Bool {
+  has_numbers_of(report, set)
+    and are_places_in(report.places, set)
+    and lists_references(report.assumptions, set)
+}
+
+pub spec fn has_numbers_of(report: Report, set: [Page]) -> Bool {
+  report.page_count == set.size and every offset, page in set {
+    page.folio.number == report.first_page + offset
+      and page.folio.numerals == report.format.numerals
+  }
+}
+
+// Each place has its label, and each label on the pages has its place.
+pub spec fn are_places_in(places: [Place], set: [Page]) -> Bool {
+  (every place in places {
+    place.offset < set.size and has_label(set[place.offset], place.label)
+  })
+    and every offset, page in set {
+      every item in page.items {
+        if item is :label(label) {
+          any place in places { place.label == label and place.offset == offset }
+        }
+      }
+    }
+}
+
+pub spec fn lists_references(assumptions: [Assumption], set: [Page]) -> Bool {
+  every page in set {
+    every item in page.items {
+      if item is :reference(reference) {
+        any assumed in assumptions {
+          assumed.label == reference.label and assumed.folio == reference.folio
+        }
+      }
+    }
+  }
+}
 
 pub fn lay_out(view: Board, index: Size, source: [u8], edition: Digest) -> Galley {
   require index < view.chapters.size
@@ -23,15 +63,7 @@ pub fn lay_out(view: Board, index: Size, source: [u8], edition: Digest) -> Galle
     ink.of_pages(result.pages) == ink.of_blocks(parsed)
   }
 
-  // The report tells the truth about the pages' numbers and labels.
-  claim if succeeds { result.report.page_count == result.pages.size }
-  claim if succeeds {
-    every offset, page in result.pages { page.folio.number == result.report.first_page + offset }
-  }
-
-  claim if succeeds {
-    every place in result.report.places { is_on(result.pages, place) }
-  }
+  claim if succeeds { is_truthful(result.report, result.pages) }
 
   chapter = view.chapters[index]
   first_page = view.first_pages[index]
@@ -40,6 +72,10 @@ pub fn lay_out(view: Board, index: Size, source: [u8], edition: Digest) -> Galle
 
   var assumptions = List<Assumption>(), inserts = Map<Text, Insert>()
   for label in targets_of(blocks) {
+    invariant every target, insert in inserts {
+      any assumed in assumptions { assumed.label == target and assumed.folio == insert.folio }
+    }
+
     reference = Reference { label, folio: view.label_folios.get(label) }
     slot = (earlier_slots.get(label) else Slot {}).fitted(reference.text().size)
     assumptions.push(Assumption { label, folio: reference.folio, slot })
@@ -81,13 +117,8 @@ fn targets_of(blocks: [Block]) -> Set<Text> {
   targets
 }
 
-spec fn is_on(set: [Page], place: Place) -> Bool {
-  place.offset < set.size
-    and any item in set[place.offset].items { item is :label(name) and name == place.label }
-}
-
 fn places_in(set: [Page]) -> List<Place> {
-  claim every place in result { is_on(set, place) }
+  claim are_places_in(result, set)
 
   var places = List<Place>()
   for offset, page in set {

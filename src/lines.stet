@@ -45,6 +45,20 @@ spec fn keeps_whole_words(before: Breaker, after: Breaker) -> Bool {
   }
 }
 
+// Each reference has an insert, and prints its folio.
+pub spec fn prints_inserts(items: [Item], inserts: Inserts) -> Bool {
+  every item in items {
+    if item is :reference(reference) {
+      inserts.get(reference.label) is some(insert) and insert.folio == reference.folio
+    }
+  }
+}
+
+spec fn has_printed(breaker: Breaker, inserts: Inserts) -> Bool {
+  prints_inserts(breaker.line.items, inserts)
+    and every line in breaker.finished { prints_inserts(line.items, inserts) }
+}
+
 pub fn break_into_lines(words: [Word], width: Columns, inserts: Inserts) -> List<Line> {
   // Every character, label and reference is on the lines, once and in order.
   claim ink_of(result) == ink.of_words(words)
@@ -54,9 +68,12 @@ pub fn break_into_lines(words: [Word], width: Columns, inserts: Inserts) -> List
     if fits(word, width, inserts) { has_whole(result, word) }
   }
 
+  claim every line in result { prints_inserts(line.items, inserts) }
+
   var breaker = Breaker { width }
   for i, word in words {
     invariant ink_so_far(breaker) == ink.of_words(words[..i])
+    invariant has_printed(breaker, inserts)
     invariant every done in words[..i] {
       if fits(done, width, inserts) { has_set_whole(breaker, done) }
     }
@@ -95,6 +112,7 @@ fn Breaker.end_line(edit self) {
 fn Breaker.add_long_word(edit self, word: Word, inserts: Inserts) {
   claim ink_so_far(self) == ink_so_far(old self) + ink.of_word(word)
   claim keeps_whole_words(old self, self)
+  claim if has_printed(old self, inserts) { has_printed(self, inserts) }
 
   for piece in word {
     if piece is :text(text) {
@@ -108,6 +126,7 @@ fn Breaker.add_long_word(edit self, word: Word, inserts: Inserts) {
 fn Breaker.add_characters(edit self, text: Str, inserts: Inserts) {
   claim ink_so_far(self) == ink_so_far(old self) + ink.of_text(text)
   claim keeps_whole_words(old self, self)
+  claim if has_printed(old self, inserts) { has_printed(self, inserts) }
 
   var characters = unicode.graphemes(text)
   while not characters.rest.is_empty() {
@@ -123,6 +142,7 @@ fn Breaker.add_characters(edit self, text: Str, inserts: Inserts) {
 fn Breaker.add_wrapping(edit self, piece: Piece, inserts: Inserts) {
   claim ink_so_far(self) == ink_so_far(old self) + ink.of_piece(piece)
   claim keeps_whole_words(old self, self)
+  claim if has_printed(old self, inserts) { has_printed(self, inserts) }
 
   width = width_of(piece, inserts)
   if width > 0 and @line.width > 0 and not @has_room(width) { @end_line() }
@@ -132,6 +152,7 @@ fn Breaker.add_wrapping(edit self, piece: Piece, inserts: Inserts) {
 fn Line.add_word(edit self, word: Word, inserts: Inserts) {
   claim ink.of_items(@items) == ink.of_items(old @items) + ink.of_word(word)
   claim ink.has_word(@items, word)
+  claim if prints_inserts(old @items, inserts) { prints_inserts(@items, inserts) }
 
   for piece in word { @add(piece, inserts) }
   proof ink.ends_with_run(ink.of_items(old @items), ink.of_word(word))
@@ -139,6 +160,7 @@ fn Line.add_word(edit self, word: Word, inserts: Inserts) {
 
 fn Line.add(edit self, piece: Piece, inserts: Inserts) {
   claim ink.of_items(@items) == ink.of_items(old @items) + ink.of_piece(piece)
+  claim if prints_inserts(old @items, inserts) { prints_inserts(@items, inserts) }
 
   match piece {
     :text(text) => @add_text(text, unicode.display_width(text))

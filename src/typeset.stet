@@ -15,6 +15,12 @@ spec fn has_whole(rows: [Row], word: [Piece]) -> Bool {
   any row in rows { ink.has_word(row.items, word) }
 }
 
+spec fn are_from(groups: [List<Row>], rows: [Row]) -> Bool {
+  every group in groups {
+    every row in group { rows.has(row) }
+  }
+}
+
 // Each of the rows is in one of the groups, unless it's blank.
 spec fn has_rows(groups: [List<Row>], rows: [Row]) -> Bool {
   every row in rows {
@@ -26,7 +32,9 @@ spec fn has_rows(groups: [List<Row>], rows: [Row]) -> Bool {
 // right-hand page, the back of that is blank.
 pub fn set_pages(blocks: [Block], format: Format, first_page: Int, inserts: Inserts) -> List<Page> {
   claim result.size > 0 and result.size % 2 == 0
-  claim every offset, page in result { page.folio.number == first_page + offset }
+  claim every offset, page in result {
+    page.folio.number == first_page + offset and page.folio.numerals == format.numerals
+  }
 
   // Every character, label and reference is on the pages, once and in order.
   claim ink.of_pages(result) == ink.of_blocks(blocks)
@@ -40,12 +48,23 @@ pub fn set_pages(blocks: [Block], format: Format, first_page: Int, inserts: Inse
     }
   }
 
+  claim every page in result { lines.prints_inserts(page.items, inserts) }
+
   var bodies = break_into_pages(rows_of(blocks, format.width, inserts), format.lines)
   if bodies.size % 2 == 1 { bodies.push([]) }
+
+  prove every block in blocks {
+    every word in block.words {
+      if lines.fits(word, format.width, inserts) and ink.of_word(word).size > 0 {
+        any body in bodies { has_whole(body, word) }
+      }
+    }
+  }
 
   var numbered = List<Page>()
   for offset, body in bodies {
     invariant ink.of_pages(numbered) == ink_of_groups(bodies[..offset])
+    invariant every page in numbered { lines.prints_inserts(page.items, inserts) }
     invariant every i in 0..offset {
       every word: Word {
         if has_whole(bodies[i], word) { ink.has_word(numbered[i].items, word) }
@@ -67,6 +86,8 @@ fn rows_of(blocks: [Block], width: Columns, inserts: Inserts) -> List<Row> {
       if lines.fits(word, width, inserts) { has_whole(result, word) }
     }
   }
+
+  claim every row in result { lines.prints_inserts(row.items, inserts) }
 
   var rows = List<Row>()
   for i, block in blocks {
@@ -114,6 +135,7 @@ fn break_into_pages(take rows: List<Row>, height: Rows) -> List<List<Row>> {
   claim result.size > 0
   claim ink_of_groups(result) == ink_of_rows(old rows)
   claim has_rows(result, old rows)
+  claim are_from(result, old rows)
 
   var full = List<List<Row>>(), page = List<Row>()
   groups = groups_of(rows)
@@ -145,6 +167,7 @@ fn break_into_pages(take rows: List<Row>, height: Rows) -> List<List<Row>> {
 fn groups_of(take rows: List<Row>) -> List<List<Row>> {
   claim ink_of_groups(result) == ink_of_rows(old rows)
   claim has_rows(result, old rows)
+  claim are_from(result, old rows)
 
   var groups = List<List<Row>>(), group = List<Row>()
   for row in take rows {
@@ -160,6 +183,9 @@ fn groups_of(take rows: List<Row>) -> List<List<Row>> {
 // Ends each row, and adds empty ones down to the foot of the page.
 fn fill_page(rows: [Row], height: Rows) -> List<Item> {
   claim ink.of_items(result) == ink_of_rows(rows)
+  claim every item in result {
+    item is :line_end or any row in rows { row.items.has(item) }
+  }
 
   var items = List<Item>()
   for i, row in rows {
