@@ -14,6 +14,7 @@ pub type Board {
 }
   claim follow_on(@chapters, @first_pages)
   claim every label, folio in @label_folios { falls_on(@chapters, @first_pages, label, folio) }
+  claim knows_every_label(@chapters, @label_folios)
 
 // Why a chapter has to be laid out.
 pub type Reason = new | edited | reformatted | moved | target_moved(label: Text)
@@ -32,7 +33,17 @@ spec fn follow_on(chapters: [Chapter], first_pages: [Int]) -> Bool {
 spec fn falls_on(chapters: [Chapter], first_pages: [Int], label: Str, folio: Folio) -> Bool {
   any i in 0..min(chapters.size, first_pages.size) {
     chapters[i].report is some(report) and any place in report.places {
-      place.label == label and first_pages[i] + place.offset == folio.number
+      place.label == label
+        and first_pages[i] + place.offset == folio.number
+        and chapters[i].format.numerals == folio.numerals
+    }
+  }
+}
+
+spec fn knows_every_label(chapters: [Chapter], label_folios: Map<Text, Folio>) -> Bool {
+  every chapter in chapters {
+    if chapter.report is some(report) {
+      every place in report.places { label_folios.has(place.label) }
     }
   }
 }
@@ -78,6 +89,7 @@ fn first_pages_of(chapters: [Chapter]) -> List<Int> {
 fn find_labels(chapters: [Chapter], first_pages: [Int]) -> Map<Text, Folio> {
   require first_pages.size == chapters.size
   claim every label, folio in result { falls_on(chapters, first_pages, label, folio) }
+  claim knows_every_label(chapters, result)
 
   var found = Map<Text, Folio>()
   for i, chapter in chapters {

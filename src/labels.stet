@@ -1,13 +1,58 @@
 // What the author should be told about labels, once the chapters' reports agree.
-import ./board { Board }
+import ./board { Board, Chapter }
 import ./pages { Reference }
+import ./reports { Place }
+
+pub spec fn places_of(chapter: Chapter) -> [Place] {
+  if chapter.report is some(report) { report.places } else { [] }
+}
+
+// No label is in two places.
+pub spec fn are_distinct(chapters: [Chapter]) -> Bool {
+  every i, chapter in chapters {
+    places_of(chapter).all_distinct(place => place.label)
+      and every place in places_of(chapter) { not is_in(chapters[..i], place.label) }
+  }
+}
+
+// Each label that these chapters refer to is somewhere in the book.
+pub spec fn are_all_found(chapters: [Chapter], view: Board) -> Bool {
+  every chapter in chapters {
+    if chapter.report is some(report) {
+      every assumed in report.assumptions { is_in(view.chapters, assumed.label) }
+    }
+  }
+}
+
+pub spec fn is_in(chapters: [Chapter], label: Str) -> Bool {
+  any chapter in chapters {
+    any place in places_of(chapter) { place.label == label }
+  }
+}
 
 // Returns a message for each label that's in two places, and each that's referred to but in none.
 pub fn mistakes(view: Board) -> List<Text> {
+  // No such mistake is missed, and a book without one isn't refused.
+  claim result.is_empty() == (are_distinct(view.chapters) and are_all_found(view.chapters, view))
+
   var messages = List<Text>(), homes = Map<Text, Text>()
-  for chapter in view.chapters {
+  for i, chapter in view.chapters {
+    spec done = view.chapters[..i]
+
+    invariant messages.is_empty() == (are_distinct(done) and are_all_found(done, view))
+    invariant every label: Text { homes.has(label) == is_in(done, label) }
+
     report = chapter.report else continue
-    for place in report.places {
+    spec was_empty = messages.is_empty()
+    for j, place in report.places {
+      invariant messages.is_empty()
+        == (was_empty
+          and report.places[..j].all_distinct(p => p.label)
+          and every p in report.places[..j] { not is_in(done, p.label) })
+      invariant every label: Text {
+        homes.has(label) == (is_in(done, label) or any p in report.places[..j] { p.label == label })
+      }
+
       if homes.get(place.label) is some(home) {
         messages.push("{chapter.name}: \{label:{place.label}} is already in {home}")
       } else {
@@ -15,7 +60,12 @@ pub fn mistakes(view: Board) -> List<Text> {
       }
     }
 
-    for assumed in report.assumptions {
+    spec is_still_empty = messages.is_empty()
+    for j, assumed in report.assumptions {
+      invariant messages.is_empty()
+        == (is_still_empty and every a in report.assumptions[..j] { is_in(view.chapters, a.label) })
+
+      prove view.label_folios.has(assumed.label) == is_in(view.chapters, assumed.label)
       if not view.label_folios.has(assumed.label) {
         messages.push("{chapter.name}: \{page:{assumed.label}} has no label in any chapter")
       }
