@@ -49,7 +49,7 @@ spec fn knows_every_label(chapters: [Chapter], label_folios: Map<Text, Folio>) -
 }
 
 // Nothing that the chapter's report assumed has changed.
-spec fn is_current(board: Board, index: Int) -> Bool {
+pub spec fn is_current(board: Board, index: Int) -> Bool {
   0 <= index < board.chapters.size
     and board.chapters[index].report is some(report)
     and report.source == board.chapters[index].source

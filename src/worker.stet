@@ -2,15 +2,14 @@
 import io
 import printf
 import unix { Process }
-import ./board { Board, Chapter, Job, Reason }
-import ./book
+import ./agreement { Agreement, board_of }
+import ./board { Board, Job, Reason }
 import ./exchange { Exchange, Round }
-import ./galleys
+import ./galleys { Galley }
 import ./labels
 import ./manuscript { BookError, Manuscript }
 import ./markup
-import ./pages { Page }
-import ./reports { Digest, Report }
+import ./reports { Digest }
 
 pub type Worker { book_folder: Path, exchange: Exchange }
 
@@ -92,6 +91,15 @@ fn Worker.confirm(self) -> Settled? {
   claim before Exchange.read_galley(_, _, _) { Exchange.wait_for_standstill returned _ }
   claim before Exchange.publish(_, _, _, _) { last Board.jobs returned jobs and jobs.is_empty() }
 
+  // What's published is the book that they make, for the latest reading of the author's files.
+  claim before Exchange.publish(_, _, published, width) {
+    last manuscript.read returned reading
+      and width == reading.width
+      and last agreement.reach(asked, _) returned some(agreed)
+      and asked == reading
+      and published == agreed.bound
+  }
+
   // It's only settled if the author's files are read again after that, and haven't changed.
   claim if succeeds and result is not none { Exchange.publish returned _ }
   claim if succeeds {
@@ -106,20 +114,12 @@ fn Worker.confirm(self) -> Settled? {
 
   standstill = @exchange.wait_for_standstill()
   written = manuscript.read(@book_folder)
-  var posted = List<Report?>(), chapters = List<List<Page>>()
+  var posted = List<Galley>()
   for source in written.sources {
-    galley = try @exchange.read_galley(standstill, source.name)
-    posted.push(galley.report)
-    chapters.push(galley.pages)
+    posted.push(try @exchange.read_galley(standstill, source.name))
   }
 
-  view = board_of(written, posted)
-  if not view.jobs().is_empty() { return none }
-
-  mistakes = labels.mistakes(view)
-  if not mistakes.is_empty() { fail BookError { messages: mistakes } }
-
-  bound = book.bind(chapters) else panic("pages whose reports agree keep the book's rules")
+  Agreement { view, bound } = try agreement.reach(written, posted)
   if @exchange.publish(standstill, bound, written.width) { log("published the book") }
 
   // The gate doesn't hold back the author's editor, so look for an edit that came meanwhile.
@@ -131,15 +131,6 @@ fn Worker.confirm(self) -> Settled? {
     page_count: bound.pages.size,
     notes: labels.reservations(view),
   }
-}
-
-fn board_of(written: Manuscript, posted: [Report?]) -> Board {
-  require posted.size == written.sources.size
-
-  Board(List.filled_by(posted.size, i => {
-    source = written.sources[i]
-    Chapter { name: source.name, source: source.digest, format: source.format, report: posted[i] }
-  }))
 }
 
 fn describe(reason: Reason) -> Text {
