@@ -52,8 +52,27 @@ pub spec fn lists_references(assumptions: [Assumption], set: [Page]) -> Bool {
   }
 }
 
+spec fn refers_to(blocks: [Block], label: Str) -> Bool {
+  any block in blocks {
+    any word in block.words {
+      any piece in word { piece is :reference(name) and name == label }
+    }
+  }
+}
+
+spec fn carries_on(earlier: [Assumption], later: [Assumption]) -> Bool {
+  if earlier.all_distinct(assumed => assumed.label) {
+    every was in earlier {
+      every now in later {
+        if now.label == was.label { slots.may_follow(was.slot, now.slot) }
+      }
+    }
+  }
+}
+
 pub fn lay_out(view: Board, index: Size, source: [u8], edition: Digest) -> Galley {
   require index < view.chapters.size
+  claim terminates
 
   // The report names the text that was really set, which may be newer than the one on the board.
   claim if succeeds { result.report.source == reports.digest(source) }
@@ -65,15 +84,56 @@ pub fn lay_out(view: Board, index: Size, source: [u8], edition: Digest) -> Galle
 
   claim if succeeds { is_truthful(result.report, result.pages) }
 
+  // It assumes just what the board says, so it's only stale once that or the text has changed.
+  claim if succeeds {
+    result.report.format == view.chapters[index].format
+      and result.report.first_page == view.first_pages[index]
+      and every assumed in result.report.assumptions {
+        assumed.folio == view.label_folios.get(assumed.label)
+      }
+  }
+
+  // It has one slot for each label that the text refers to, and the pages were set with that room.
+  claim if succeeds {
+    result.report.assumptions.all_distinct(assumed => assumed.label)
+  }
+
+  claim if succeeds and markup.parse(source) returns parsed {
+    every label: Text {
+      refers_to(parsed, label)
+        == any assumed in result.report.assumptions { assumed.label == label }
+    }
+  }
+
+  claim if succeeds {
+    every typeset.set_pages(_, _, _, given) returned _ {
+      every assumed in result.report.assumptions {
+        given.get(assumed.label)?.width == assumed.slot.width
+      }
+    }
+  }
+
+  // Until the author edits the book, each slot carries on from the chapter's last report. So it
+  // can only change a limited number of times, however many layouts there are.
+  claim if succeeds { result.report.edition == edition }
+  claim if succeeds and view.chapters[index].report is some(last) and last.edition == edition {
+    carries_on(last.assumptions, result.report.assumptions)
+  }
+
   chapter = view.chapters[index]
   first_page = view.first_pages[index]
   blocks = markup.parse(source)
   earlier_slots = slots_in(chapter.report, edition)
 
   var assumptions = List<Assumption>(), inserts = Map<Text, Insert>()
-  for label in targets_of(blocks) {
+  targets = targets_of(blocks)
+  for label in targets {
     invariant every target, insert in inserts {
       any assumed in assumptions { assumed.label == target and assumed.folio == insert.folio }
+    }
+
+    invariant every assumed in assumptions {
+      inserts.get(assumed.label)?.width == assumed.slot.width
     }
 
     reference = Reference { label, folio: view.label_folios.get(label) }
@@ -99,12 +159,20 @@ pub fn lay_out(view: Board, index: Size, source: [u8], edition: Digest) -> Galle
 // The slots are kept in the report because the next layout may be another worker's. They start
 // afresh after an edit, since a number that narrows because the text changed isn't flipping.
 fn slots_in(report: Report?, edition: Digest) -> Map<Text, Slot> {
+  claim if report is some(last)
+      and last.edition == edition
+      and last.assumptions.all_distinct(assumed => assumed.label) {
+    every assumed in last.assumptions { result.get(assumed.label) == assumed.slot }
+  }
+
   earlier = report else return Map()
   if earlier.edition != edition { return Map() }
   Map.of(earlier.assumptions, assumed => (assumed.label, assumed.slot))
 }
 
 fn targets_of(blocks: [Block]) -> Set<Text> {
+  claim every label: Text { result.has(label) == refers_to(blocks, label) }
+
   var targets = Set<Text>()
   for block in blocks {
     for word in block.words {

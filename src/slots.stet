@@ -21,11 +21,16 @@ pub fn Slot.fitted(self, needed: Width) -> Slot {
   claim if @narrowings < max_narrowings { result.width == needed }
 
   // Each change uses up some of a fixed allowance.
-  claim result == self or 0 <= changes_left(result) < changes_left(self)
+  claim may_follow(self, result)
 
   if needed >= @width { return Slot { ..self, width: needed } }
   if @narrowings == max_narrowings { return self }
   Slot { width: needed, narrowings: @narrowings + 1 }
+}
+
+// The slot is the same, or else has fewer changes left.
+pub spec fn may_follow(earlier: Slot, later: Slot) -> Bool {
+  later == earlier or 0 <= changes_left(later) < changes_left(earlier)
 }
 
 spec fn changes_left(slot: Slot) -> Int {

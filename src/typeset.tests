@@ -59,6 +59,24 @@ test "every character is printed once and in order, on pages of the right size" 
   expect ink == tokens.map(token => token.ink).join("")
 }
 
+// With the slots' claims, this is why a book settles: once no slot changes, no length or label
+// does.
+test "where lines and pages break depends on a reference's room, and not on its number" (
+  tokens: List<Token>,
+) {
+  blocks = markup.parse(tokens.map(token => token.source).join(""))
+  format = Format { width: 20, lines: 4, numerals: :roman }
+  layouts = [(1, 1), (7, 18), (1001, 99999)].map(((first_page, number)) => {
+    inserts =
+      Map.of_pairs([(Text("x"), Insert { folio: Folio { number, numerals: :roman }, width: 5 })])
+    set_pages(blocks, format, first_page, inserts).map(page => {
+      page.items.map(item => if item is :reference(_) { Item.text("?") } else { item })
+    })
+  })
+
+  expect layouts.all(layout => layout == layouts[0])
+}
+
 // What stands on one side of a label. Hangul's leading consonants join into one character.
 table Side        | source: Str                 | char_count: Int {
   nothing         | ""                          | 0

@@ -71,6 +71,23 @@ fn Worker.attempt(self, round: Round, view: Board, job: Job, edition: Digest) ->
       and galley.report.source == reports.digest(text)
   }
 
+  // A chapter is claimed first, and only laid out if the board has its latest report, whose slots
+  // it carries on.
+  claim before galleys.lay_out(seen, index, _, counted_in) {
+    identical(seen, view)
+      and index == job.index
+      and counted_in == edition
+      and last Exchange.read_report(_, name) returned latest
+      and name == view.chapters[index].name
+      and latest == view.chapters[index].report
+  }
+
+  claim before Exchange.read_report(_, name) {
+    any Exchange.claim_chapter(_, claimed) returned outcome {
+      claimed == name and outcome is not none
+    }
+  }
+
   chapter = view.chapters[job.index]
   held = @exchange.claim_chapter(chapter.name) else return false
   if @exchange.read_report(chapter.name) != chapter.report { return true }
