@@ -78,6 +78,10 @@ pub fn lay_out(view: Board, index: Size, source: [u8], edition: Digest) -> Galle
   claim if succeeds { result.report.source == reports.digest(source) }
 
   // All that's in that text is on the pages, once and in order.
+  claim if succeeds {
+    ink.spelled(ink.of_pages(result.pages)) == markup.wording(source)
+  }
+
   claim if succeeds and markup.parse(source) returns parsed {
     ink.of_pages(result.pages) == ink.of_blocks(parsed)
   }
@@ -106,10 +110,12 @@ pub fn lay_out(view: Board, index: Size, source: [u8], edition: Digest) -> Galle
   }
 
   claim if succeeds {
-    every typeset.set_pages(_, _, _, given) returned _ {
-      every assumed in result.report.assumptions {
-        given.get(assumed.label)?.width == assumed.slot.width
-      }
+    any typeset.set_pages(_, asked, _, given) returned made {
+      asked == result.report.format
+        and made == result.pages
+        and every assumed in result.report.assumptions {
+          given.get(assumed.label)?.width == assumed.slot.width
+        }
     }
   }
 

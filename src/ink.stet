@@ -33,6 +33,15 @@ pub spec fn of_item(item: Item) -> [Mark] {
 pub spec fn of_items(items: [Item]) -> [Mark] { items.flat_map(item => of_item(item)) }
 pub spec fn of_pages(set: [Page]) -> [Mark] { set.flat_map(page => of_items(page.items)) }
 
+// The marks as an author writes them.
+pub spec fn spelled(marks: [Mark]) -> [u8] {
+  marks.flat_map(mark => match mark {
+    :byte(byte) => if byte == '{' { [byte, byte] } else { [byte] }
+    :label(name) => "\{label:".bytes + name.bytes + "}".bytes
+    :reference(name) => "\{page:".bytes + name.bytes + "}".bytes
+  })
+}
+
 // `run` is somewhere in `marks`, in one piece.
 pub spec fn has_run(marks: [Mark], run: [Mark]) -> Bool {
   opaque

@@ -1,5 +1,6 @@
 // Reads a chapter's plain text into headings and paragraphs, with their labels and references.
 import unicode
+import ./ink { Mark }
 
 pub type Piece = text(Str) | label(Str) | reference(Str)
 
@@ -26,9 +27,34 @@ type Parser {
   loose_labels: List<Piece> = [],
 }
 
+// What the author wrote, without its spacing and the signs that begin its headings.
+pub spec fn wording(source: [u8]) -> [u8] {
+  (source.strip_prefix("\u{feff}") else source).parts('\n').flat_map(line => wording_of_line(line))
+}
+
+spec fn wording_of_line(line: [u8]) -> [u8] {
+  if line.starts_with("# ") { return unspaced(line[2..]) }
+  if line.starts_with("## ") { return unspaced(line[3..]) }
+  if every char in utf8_chars(line) { is_blank_char(char) } { [] } else { unspaced(line) }
+}
+
+spec fn unspaced(line: [u8]) -> [u8] { line.word_list().flat_map(word => word) }
+
+spec fn ink_so_far(parser: Parser) -> [Mark] {
+  ink.of_blocks(parser.blocks) + ink.of_words(parser.words) + ink.of_word(parser.loose_labels)
+}
+
+spec fn read_so_far(parser: Parser) -> [u8] { ink.spelled(ink_so_far(parser)) }
+
 pub fn parse(source: [u8]) -> List<Block> {
+  // Every character, label and reference that was written is in the blocks, once and in order.
+  claim if succeeds { ink.spelled(ink.of_blocks(result)) == wording(source) }
+
   var parser = Parser {}, line_number = 0
   for line in (source.strip_prefix("\u{feff}") else source).split('\n') {
+    invariant read_so_far(parser) + _rest.remaining().flat_map(left => wording_of_line(left))
+      == wording(source)
+
     line_number += 1
     parser.add_line(line) catch mistake { fail SyntaxError { line_number, mistake } }
   }
@@ -38,6 +64,9 @@ pub fn parse(source: [u8]) -> List<Block> {
 
 fn Parser.add_line(edit self, bytes: [u8]) {
   from bytes
+  claim if succeeds {
+    read_so_far(self) == read_so_far(old self) + wording_of_line(bytes)
+  }
 
   line = bytes.utf8() else fail Mistake.not_utf8
   if line.strip_prefix("# ") is some(title) {
@@ -53,6 +82,7 @@ fn Parser.add_line(edit self, bytes: [u8]) {
 
 fn Parser.add_heading(edit self, style: Style, line: Str) {
   from line
+  claim if succeeds { read_so_far(self) == read_so_far(old self) + unspaced(line) }
 
   @end_block(:paragraph)
   @add_words(line)
@@ -61,25 +91,37 @@ fn Parser.add_heading(edit self, style: Style, line: Str) {
 
 fn Parser.add_words(edit self, line: Str) {
   from line
+  claim if succeeds { read_so_far(self) == read_so_far(old self) + unspaced(line) }
 
   for text in line.words() {
+    invariant read_so_far(self) + _rest.remaining().flat_map(left => left)
+      == read_so_far(old self) + unspaced(line)
+
     word = parse_word(text)
+    spec with_word = ink_so_far(self) + ink.of_word(word)
     if word.all(piece => piece is :label(_)) {
       @loose_labels.append(word)
     } else {
       @words.push(replace(edit @loose_labels, []) + word)
     }
+
+    // This makes the invariant quick to prove.
+    prove ink_so_far(self) == with_word
   }
 }
 
 // Labels at the end of a block belong to its last word. If it has none, they wait for the next one.
 fn Parser.end_block(edit self, style: Style) {
+  claim ink_so_far(self) == ink_so_far(old self) and @words.is_empty()
+
   if @words.is_empty() { return }
   @words[@words.size - 1].append(replace(edit @loose_labels, []))
   @blocks.push(Block { style, words: replace(edit @words, []) })
 }
 
 fn Parser.finish(take self) -> List<Block> {
+  claim ink.of_blocks(result) == ink_so_far(old self)
+
   @end_block(:paragraph)
   if not @loose_labels.is_empty() {
     if edit @blocks.last() is some(block) {
@@ -93,27 +135,50 @@ fn Parser.finish(take self) -> List<Block> {
 }
 
 fn parse_word(text: Str) -> Word {
+  proved require not text.bytes.has(' ')
+  claim if succeeds { spelling(result) == text.bytes }
+
   for char in text.chars {
     if char is '\u{0}'..='\u{1f}' | '\u{7f}'..='\u{9f}' { fail Mistake.control_character }
   }
 
   var pieces = List<Piece>(), rest = text
   loop {
+    invariant spelling(pieces) + rest.bytes == text.bytes
+    invariant not rest.bytes.has(' ')
+
     (plain, after_brace) = rest.cut('{')
+    proof is_spelled_as_it_is(plain)
     if not plain.is_empty() { pieces.push(:text(plain)) }
+    prove spelling(pieces) + rest.bytes[plain.size..] == text.bytes
     marked = after_brace else return pieces
+    prove spelling(pieces) + "\{".bytes + marked.bytes == text.bytes
     if marked.strip_prefix("\{") is some(after) {
       pieces.push(:text("\{"))
+      prove ink.spelled(ink.of_text("\{")) == "\{\{".bytes
+      prove spelling(pieces) + after.bytes == text.bytes
       rest = after
     } else {
       (mark, some(after)) = marked.cut('}') else fail Mistake.bad_mark
+      prove marked.bytes == mark.bytes + "}".bytes + after.bytes
       pieces.push(parse_mark(mark))
+      prove spelling(pieces) + after.bytes == text.bytes
       rest = after
     }
   }
 }
 
+spec fn spelling(word: [Piece]) -> [u8] { ink.spelled(ink.of_word(word)) }
+
+proof fn is_spelled_as_it_is(plain: [u8]) {
+  claim if not plain.has(' ') and not plain.has('{') { ink.spelled(ink.of_text(plain)) == plain }
+}
+
 fn parse_mark(mark: Str) -> Piece {
+  claim if succeeds {
+    ink.spelled(ink.of_piece(result)) == "\{".bytes + mark.bytes + "}".bytes
+  }
+
   (kind, some(name)) = mark.cut(':') else fail Mistake.bad_mark
   if kind is not "label" | "page" { fail Mistake.bad_mark }
   if name.is_empty() or not name.char_list().all(is_name_character) { fail Mistake.bad_name }
