@@ -60,6 +60,14 @@ pub fn Exchange.post(self, _round: Round, held: Claim, galley: Galley) {
 
 // Returns false if that very book was already published.
 pub fn Exchange.publish(self, _standstill: Standstill, bound: Book, width: Columns) -> Bool {
+  // The book is only ever replaced whole, by a save that survives a power cut.
+  claim never uses files except [files.read, io.save, io.sync_parent]
+  claim before io.save(path, saved, durable) {
+    durable and path == @book_file() and saved == bound.text(width).bytes
+  }
+
+  claim if succeeds { io.save returned _ or io.sync_parent returned _ }
+
   text = bound.text(width)
   if read_if_present(@book_file()) is some(published) and published == text.bytes {
     io.sync_parent(@book_file())  // Whoever published it may have been killed before this.

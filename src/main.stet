@@ -4,11 +4,13 @@
 //
 // Lays out a book's chapters, alongside any other workers, and publishes it once they all agree.
 import cli
+import exec
 import io
 import printf
 import system
 import unix { Process }
 import ./crew
+import ./exchange { Exchange }
 import ./manuscript { BookError }
 import ./worker { Settled, Worker }
 
@@ -28,6 +30,20 @@ Action is cli.Cli
 BuildOptions is cli.Cli { workers as "-j --workers N" }
 
 claim before declare_settled(_) { Worker.settle returned _ }
+
+// Only the exchange writes anything, and only for the two functions whose claims say when it may.
+claim never uses files except [
+  files.read,
+  Exchange.open,
+  Exchange.post,
+  Exchange.publish,
+  io.lock,
+  exec.start,
+]
+
+claim never uses Exchange.post except [Worker.attempt]
+claim never uses Exchange.publish except [Worker.confirm]
+claim never uses Worker.attempt except [Worker.work_one_round]
 
 fn run(action: Action) {
   match action {

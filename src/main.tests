@@ -210,6 +210,7 @@ test "whatever fails, the book is the old or the new, and the next run finishes"
     write_chapters(linked_chapters(8))
     ran = simulate(() => run_command("work bk"))
     if ran.exit_code == 0 or published() != before { proofread(published(), linked_chapters(8), 2) }
+    expect ["a", "b", "c"].map(name => read_file("bk/{name}") else "") == linked_chapters(8)
 
     _ = work()
     proofread(published(), linked_chapters(8), 2)

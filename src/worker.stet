@@ -47,6 +47,20 @@ pub fn Worker.lay_out_stale_chapters(self) {
 
 // Reads every report, and lays out each stale chapter that no other worker has taken.
 fn Worker.work_one_round(self) -> RoundEnd {
+  // Nothing is read before the round begins.
+  claim before manuscript.read(_) { Exchange.begin_round returned _ }
+  claim before Exchange.read_report(_, _) { Exchange.begin_round returned _ }
+
+  // A chapter is only laid out if it's stale, on a board of the book as it was just read.
+  claim before Worker.attempt(_, _, seen, job, counted_in) {
+    not board.is_current(seen, job.index)
+      and last manuscript.read returned reading
+      and counted_in == reading.edition()
+      and last board_of(asked, _) returned made
+      and asked == reading
+      and identical(made, seen)
+  }
+
   round = @exchange.begin_round()
   written = manuscript.read(@book_folder)
   view = board_of(written, written.sources.map(source => @exchange.read_report(source.name)))
