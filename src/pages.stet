@@ -24,8 +24,25 @@ pub spec fn has_label(page: Page, label: Str) -> Bool {
 
 pub fn Reference.text(self) -> Text { @folio?.text() else "?" }
 
+// What a reader sees of an item. A reference prints its folio just as that page's foot does.
+spec fn in_print(item: Item) -> [u8] {
+  match item {
+    :text(text) | :underline(text) => text.bytes
+    :label(_) => []
+    :reference(reference) => if reference.folio is some(folio) {
+      folio.text().bytes
+    } else {
+      "?".bytes
+    }
+    :line_end => "\n".bytes
+  }
+}
+
 // The page's number is at its foot, on the outer edge.
 pub fn Page.text(self, width: Columns) -> Text {
+  claim result.starts_with(@items.flat_map(item => in_print(item)))
+  claim result.ends_with("{@folio.text()}\n")
+
   var printed = ""
   for item in @items {
     match item {
