@@ -35,6 +35,38 @@ test "chapters whose paths differ in just one place have their own galleys and c
   expect file_name(first).size <= 255  // Linux allows no longer name.
 }
 
+test "a worker with nothing to claim sleeps until the chapter is released" {
+  shared_folder = Exchange.open("bk")
+  start = Clock.monotonic()
+  (_, waited) = tasks.all(
+    () => {
+      _held = shared_folder.claim_chapter("a")
+      _ = tasks.sleep(5s)
+    },
+    () => {
+      _ = tasks.sleep(1s)
+      shared_folder.wait_for_release("a")
+      Clock.monotonic() - start
+    },
+  )
+
+  expect 5s <= waited < 6s
+}
+
+test "a galley that can't be read isn't taken for one that's missing" {
+  shared_folder = Exchange.open("bk")
+  Fs.denied = ["bk/layout/galleys/{file_name("a")}"]
+  expect shared_folder.read_report("a") fails io.Error { reason: :denied, .. }
+}
+
+test "a galley that can't be saved is an error, so that it isn't laid out for ever" {
+  shared_folder = Exchange.open("bk")
+  round = shared_folder.begin_round()
+  held = shared_folder.claim_chapter("a") else panic("it's free")
+  Fs.free_bytes = 0
+  expect shared_folder.post(round, held, sample_galley()) fails io.Error { reason: :full, .. }
+}
+
 test "a standstill waits for every round, and so sees what they posted" {
   shared_folder = Exchange.open("bk")
   expect shared_folder.read_report("a") is none

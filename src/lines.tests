@@ -24,6 +24,10 @@ test "a label takes no room, and moves with its word" {
   expect broken(`123456789 {label:a} 1234567890 {label:b} c`) == ["123456789 <a>1234567890", "<b>c"]
 }
 
+test "a word that takes no room still has a space on each side" {
+  expect broken("a \u{200b} b") == ["a \u{200b} b"]
+}
+
 test "space that's reserved for a reference is left at the end of its line" {
   expect broken(`See page {page:x}, at once`) == ["See page 12, at once"]
   expect broken(`See page {page:x}, at once`, reserved: 3) == ["See page 12, at", "once"]

@@ -44,6 +44,10 @@ pub fn read(book: Path) -> Manuscript {
 }
 
 pub fn read_chapter(book: Path, name: Str) -> List<u8> {
+  claim if succeeds {
+    any io.read(from, _) returned whole { book.inside(name) == from and result == whole }
+  }
+
   path = book.inside(name) else fail contents_error(
     "\"{name}\" should be a path below the book's folder, such as part1/cells.txt"
   )
