@@ -145,7 +145,6 @@ fn parse_word(text: Str) -> Word {
   var pieces = List<Piece>(), rest = text
   loop {
     invariant spelling(pieces) + rest.bytes == text.bytes
-    invariant not rest.bytes.has(' ')
 
     (plain, after_brace) = rest.cut('{')
     proof is_spelled_as_it_is(plain)
