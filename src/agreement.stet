@@ -38,6 +38,10 @@ pub fn reach(written: Manuscript, take posted: List<Galley>) -> Agreement? {
       }
   }
 
+  // It only fails for a mistake in the labels, and no book has one.
+  claim if fails { last labels.mistakes returned found and not found.is_empty() }
+  claim before book.bind(_) { last labels.mistakes returned found and found.is_empty() }
+
   // Galleys that are as `lay_out` made them never reach the panic below.
   claim before book.bind(chapters) {
     if every galley in old posted { galleys.is_truthful(galley.report, galley.pages) } {

@@ -78,7 +78,11 @@ fn Worker.work_one_round(self) -> RoundEnd {
 
 // Returns true if the chapter now has a newer report than the board's, whoever made it.
 fn Worker.attempt(self, round: Round, view: Board, job: Job, edition: Digest) -> Bool {
-  // What's posted has the digest of the text that was just read, from this chapter's file.
+  // What's posted is the galley that was just made, from the text that's in this chapter's file.
+  claim before Exchange.post(_, _, _, galley) {
+    last galleys.lay_out returned made and made == galley
+  }
+
   claim before Exchange.post(_, _, _, galley) {
     last manuscript.read_chapter(_, name) returned text
       and name == view.chapters[job.index].name
