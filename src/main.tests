@@ -82,6 +82,16 @@ test "chapters whose paths end alike are kept apart" with scenarios {
   })
 }
 
+test "a no-break space after a label doesn't keep it from its heading" with scenarios {
+  with_book(() => {
+    write_contents(`"chapters": ["a"]`)
+    write_file("bk/a", "Go to \{page:x}.\n\n\{label:x}\u{a0}\n\n# Floods\nWater")
+    _ = work()
+    expect published().split('\u{c}').map(page => page.words().list().join(" "))
+      == ["Go to 2. 1", "Floods ====== Water 2"]
+  })
+}
+
 test "a reference that keeps flipping gets extra room, and the book settles" with scenarios {
   with_book(() => {
     write_contents(`"front": ["a"], "chapters": ["b"]`)
