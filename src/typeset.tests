@@ -87,28 +87,54 @@ table Side        | source: Str                 | char_count: Int {
   reference       | `{page:x}`                  | 1
 }
 
-type Step = label_between(Side, Side) | paragraph | title
+// Characters that a reader can't see.
+table Unseen        | source: Str {
+  no_break_space    | "\u{a0}"
+  ideographic_space | "\u{3000}"
+  zero_width_space  | "\u{200b}"
+  byte_order_mark   | "\u{feff}"
+  direction_mark    | "\u{200f}"
+}
 
-// Returns a chapter's text, and for each of its labels, which of the printed characters it goes
+type Step =
+  | label_between(Side, Side)
+  | label_among(Unseen?, Unseen?)
+  | unseen(Unseen)
+  | paragraph
+  | title
+
+fn visible_count(run: Str) -> Int {
+  run.char_list().count(char => char != ' ' and not Unseen.all.any(u => u.source == "{char}"))
+}
+
+// Returns a chapter's text, and for each of its labels, which of the visible characters it goes
 // with. This follows the rule in NOTES.md.
 fn labeled_text(steps: [Step]) -> (Text, List<Int>) {
   var text = "", anchors = List<Int>(), char_count = 0, waiting = 0, block_has_word = false
   for step in steps {
-    :label_between(left, right) = step else {
-      text.add(if step is :title { "\n# " } else { "\n\n" })
-      if block_has_word { anchors.grow_by(replace(edit waiting, 0), char_count - 1) }
-      block_has_word = false
-      continue
-    }
-
-    text.add("{left.source}\{label:{anchors.size + waiting}}{right.source} ")
-    if left is :nothing and right is :nothing {
-      waiting += 1
-    } else {
-      anchors.grow_by(replace(edit waiting, 0), char_count)
-      anchors.push(char_count + max(left.char_count - 1, 0))
-      char_count += left.char_count + right.char_count
-      block_has_word = true
+    label = "\{label:{anchors.size + waiting}}"
+    match step {
+      :paragraph | :title => {
+        text.add(if step is :title { "\n# " } else { "\n\n" })
+        if block_has_word { anchors.grow_by(replace(edit waiting, 0), char_count - 1) }
+        block_has_word = false
+      }
+      :unseen(character) => text.add("{character.source} ")
+      :label_among(left, right) => {
+        text.add("{left?.source else ""}{label}{right?.source else ""} ")
+        waiting += 1
+      }
+      :label_between(left, right) => {
+        text.add("{left.source}{label}{right.source} ")
+        if left is :nothing and right is :nothing {
+          waiting += 1
+        } else {
+          anchors.grow_by(replace(edit waiting, 0), char_count)
+          anchors.push(char_count + max(left.char_count - 1, 0))
+          char_count += left.char_count + right.char_count
+          block_has_word = true
+        }
+      }
     }
   }
 
@@ -123,7 +149,7 @@ test "every label is set once, on the same line as the character that it goes wi
   var line = 0, line_of_char = List<Int>(), line_of_label = List<Int>()
   for item in pages_of(text).flat_map(page => page.items) {
     match item {
-      :text(run) => line_of_char.grow_by(run.replace(" ", "").char_count(), line)
+      :text(run) => line_of_char.grow_by(visible_count(run), line)
       :reference(_) => line_of_char.push(line)
       :label(name) => {
         expect name == "{line_of_label.size}"
