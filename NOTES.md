@@ -29,7 +29,9 @@
 - Runs of spaces, tabs and line ends become one space. Lines are ragged right and never hyphenated,
   but a word that's wider than the page is cut. A label in such a word stays with the character before
   it, or else the first. A single character that's wider than the page overruns its line.
-- A line that has only Unicode spaces or zero-width characters counts as blank.
+- Unicode spaces and zero-width characters aren't words, so no label goes with them alone. They're
+  only printed as part of a word that can be seen, and a line that has nothing else counts as blank.
+  A direction mark that stands alone is kept, and goes with a word as a label does.
 - A heading stays with the line below it, if they fit on one page.
 - Any narrowing counts toward reserving room, even one from a number that only wandered while the book
   was settling. Each reservation is printed. After any edit, a chapter's counts start again the next

@@ -25,7 +25,7 @@ test "a label takes no room, and moves with its word" {
 }
 
 test "a word that takes no room still has a space on each side" {
-  expect broken("a \u{200b} b") == ["a \u{200b} b"]
+  expect broken("a \u{301} b") == ["a \u{301} b"]
 }
 
 test "space that's reserved for a reference is left at the end of its line" {

@@ -23,8 +23,8 @@ type Parser {
   blocks: List<Block> = [],
   // The words of the block that's being read.
   words: List<Word> = [],
-  // Labels that stood alone, and are waiting for a word to attach to.
-  loose_labels: List<Piece> = [],
+  // Labels and invisible characters that stood alone, and are waiting for a word to attach to.
+  loose: List<Piece> = [],
 }
 
 // What the author wrote, without its spacing and the signs that begin its headings.
@@ -38,10 +38,22 @@ spec fn wording_of_line(line: [u8]) -> [u8] {
   if every char in utf8_chars(line) { is_blank_char(char) } { [] } else { unspaced(line) }
 }
 
-spec fn unspaced(line: [u8]) -> [u8] { line.word_list().flat_map(word => word) }
+spec fn unspaced(line: [u8]) -> [u8] { line.word_list().flat_map(word => wording_of_word(word)) }
+
+// Unicode's other spaces are only spacing too, unless they're part of a word that can be seen.
+spec fn wording_of_word(word: [u8]) -> [u8] {
+  if not word.has(' ')
+      and word.utf8() is some(text)
+      and parse_word(text) returns pieces
+      and not pieces.any(is_visible) {
+    return spelling(pieces.filter(piece => not is_spacing(piece)))
+  }
+
+  word
+}
 
 spec fn ink_so_far(parser: Parser) -> [Mark] {
-  ink.of_blocks(parser.blocks) + ink.of_words(parser.words) + ink.of_word(parser.loose_labels)
+  ink.of_blocks(parser.blocks) + ink.of_words(parser.words) + ink.of_word(parser.loose)
 }
 
 spec fn read_so_far(parser: Parser) -> [u8] { ink.spelled(ink_so_far(parser)) }
@@ -94,20 +106,43 @@ fn Parser.add_words(edit self, line: Str) {
   claim if succeeds { read_so_far(self) == read_so_far(old self) + unspaced(line) }
 
   for text in line.words() {
-    invariant read_so_far(self) + _rest.remaining().flat_map(left => left)
+    invariant read_so_far(self) + _rest.remaining().flat_map(left => wording_of_word(left))
       == read_so_far(old self) + unspaced(line)
 
-    word = parse_word(text)
+    var word = parse_word(text)
+    is_seen = word.any(is_visible)
+    if not is_seen { word = word.filter(piece => not is_spacing(piece)) }
+    prove spelling(word) == wording_of_word(text)
+
     spec with_word = ink_so_far(self) + ink.of_word(word)
-    if word.all(piece => piece is :label(_)) {
-      @loose_labels.append(word)
-    } else {
-      @words.push(replace(edit @loose_labels, []) + word)
-    }
+    if is_seen { @words.push(replace(edit @loose, []) + word) } else { @loose.append(word) }
 
     // This makes the invariant quick to prove.
     prove ink_so_far(self) == with_word
   }
+}
+
+// A label has to go with something that the reader can find on the page.
+fn is_visible(piece: Piece) -> Bool {
+  match piece {
+    :text(text) => not text.chars.all(is_invisible)
+    :label(_) => false
+    :reference(_) => true
+  }
+}
+
+fn is_invisible(char: Char) -> Bool {
+  char.is_space() or (unicode.is_default_ignorable(char) and unicode.char_width(char) == 0)
+}
+
+// Other invisible characters are kept, since a direction mark affects the text around it.
+fn is_spacing(piece: Piece) -> Bool {
+  // `wording` lets these pieces go, so they must never hold more than spaces.
+  claim if result {
+    piece is :text(text) and every char in utf8_chars(text) { is_blank_char(char) }
+  }
+
+  piece is :text(text) and text.is_blank()
 }
 
 // Labels at the end of a block belong to its last word. If it has none, they wait for the next one.
@@ -115,7 +150,7 @@ fn Parser.end_block(edit self, style: Style) {
   claim ink_so_far(self) == ink_so_far(old self) and @words.is_empty()
 
   if @words.is_empty() { return }
-  @words[@words.size - 1].append(replace(edit @loose_labels, []))
+  @words[@words.size - 1].append(replace(edit @loose, []))
   @blocks.push(Block { style, words: replace(edit @words, []) })
 }
 
@@ -123,11 +158,11 @@ fn Parser.finish(take self) -> List<Block> {
   claim ink.of_blocks(result) == ink_so_far(old self)
 
   @end_block(:paragraph)
-  if not @loose_labels.is_empty() {
+  if not @loose.is_empty() {
     if edit @blocks.last() is some(block) {
-      block.words[block.words.size - 1].append(@loose_labels)
+      block.words[block.words.size - 1].append(@loose)
     } else {
-      @blocks.push(Block { style: :paragraph, words: [@loose_labels] })
+      @blocks.push(Block { style: :paragraph, words: [@loose] })
     }
   }
 

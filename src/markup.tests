@@ -36,6 +36,16 @@ test "a label in a block of its own goes with the next word, or else the last" {
   expect outline(`{label:x}`) == ["paragraph: <x>"]
 }
 
+test "Unicode spaces are only kept in a word that can be seen" {
+  expect outline("a \u{a0} b \u{200b}\{label:x}\u{3000} c") == ["paragraph: a b <x>c"]
+  expect outline("\u{3000}a p.\u{a0}\{page:x}") == ["paragraph: \u{3000}a p.\u{a0}[x]"]
+  expect outline("\u{a0}\{page:x}") == ["paragraph: \u{a0}[x]"]
+}
+
+test "a direction mark that stands alone is kept, and goes with a word as a label does" {
+  expect outline("a \u{2067} b \u{2069}") == ["paragraph: a \u{2067}b\u{2069}"]
+}
+
 test "a mistake is reported with its line" {
   for mark in [`{pgae:x}`, `{page:x`, `{page x}`, `{}`, `{`] {
     expect parse("a\n\n{mark}") fails SyntaxError { line_number: 3, mistake: :bad_mark }
