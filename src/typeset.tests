@@ -31,6 +31,10 @@ test "a heading stays with the first line below it" {
   expect printed("a\n## H\nb", height: 6)[0].starts_with("a\n\nH\n-\n\nb\n")
 }
 
+test "a heading stays with its text, even if the headings above it can't" {
+  expect printed("# Title\n## H\nb", height: each(4, 5, 6))[1].starts_with("H\n-\n\nb\n")
+}
+
 table Token | source: Str                  | ink: Str {
   short     | "ab "                        | "ab"
   glued     | "cdefghi"                    | "cdefghi"
