@@ -35,6 +35,55 @@ test "a heading stays with its text, even if the headings above it can't" {
   expect printed("# Title\n## H\nb", height: each(4, 5, 6))[1].starts_with("H\n-\n\nb\n")
 }
 
+data Passage { is_heading: Bool, line_count: LineCount }
+type LineCount = Int where 1 <= it <= 4
+
+// A heading has an underline.
+fn Passage.row_count(self) -> Int {
+  @line_count + if @is_heading { 1 } else { 0 }
+}
+
+// Returns the page that each row of each passage is printed on.
+fn pages_of_rows(passages: [Passage], height: Rows) -> List<List<Int>> {
+  source = passages.map(passage => {
+    "{if passage.is_heading { "# " } else { "" }}{"x".repeat(20 * passage.line_count)}"
+  })
+
+  var found = List<Int>()
+  for index, page in printed(source.join("\n\n"), height) {
+    found.grow_by(page.lines()[..height].count(row => not row.is_empty()), index)
+  }
+
+  var by_passage = List<List<Int>>()
+  for passage in passages {
+    rest = found.split_off(passage.row_count())
+    by_passage.push(replace(edit found, rest))
+  }
+
+  expect found.is_empty()
+  by_passage
+}
+
+test "no heading is parted from its underline or from what's below it, if they fit on a page" (
+  passages: List<Passage>,
+) {
+  height = each(4..=12)
+  placed = pages_of_rows(passages, height)
+  for i, passage in passages {
+    if not passage.is_heading { continue }
+    if passage.row_count() <= height { expect placed[i].first() == placed[i].last() }
+
+    // What's below it is any more headings, each after a gap, and then one line of a paragraph.
+    var last = i, needed = passage.row_count()
+    while passages[last].is_heading and last + 1 < passages.size {
+      last += 1
+      needed += 1 + if passages[last].is_heading { passages[last].row_count() } else { 1 }
+    }
+
+    if needed <= height { expect placed[i][0] == placed[last][0] }
+  }
+}
+
 table Token | source: Str                  | ink: Str {
   short     | "ab "                        | "ab"
   glued     | "cdefghi"                    | "cdefghi"
