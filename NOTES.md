@@ -32,7 +32,8 @@
 - Unicode spaces and zero-width characters aren't words, so no label goes with them alone. They're
   only printed as part of a word that can be seen, and a line that has nothing else counts as blank.
   A direction mark that stands alone is kept, and goes with a word as a label does.
-- A heading stays with the line below it, if they fit on one page.
+- A heading stays with the first line of text below it, and any headings between them, if they fit
+  on one page. Otherwise it's at least kept whole with its underline, if that fits.
 - Any narrowing counts toward reserving room, even one from a number that only wandered while the book
   was settling. Each reservation is printed. After any edit, a chapter's counts start again the next
   time that it's laid out.

@@ -206,7 +206,7 @@ fn places_in(set: [Page]) -> List<Place> {
 
 // A galley's file has three lines: a checksum, the report and the pages. Change this prefix along
 // with their layout, or with how pages are set, and files from other versions will be made again.
-const checksum_prefix = "galley-4 "
+const checksum_prefix = "galley-5 "
 
 pub fn Galley.encode(self) -> Text {
   body = "{json.encode(@report)}\n{json.encode(@pages)}\n"

@@ -8,6 +8,8 @@ import ./pages { Columns, Format, Item, Page, Rows }
 // A heading's rows are kept with the next, so that it isn't left at the foot of a page.
 data Row { items: List<Item>, keeps_with_next: Bool }
 
+fn Row.is_gap(self) -> Bool { @items.is_empty() }
+
 spec fn ink_of_rows(rows: [Row]) -> [Mark] { rows.flat_map(row => ink.of_items(row.items)) }
 spec fn ink_of_groups(groups: [List<Row>]) -> [Mark] { groups.flat_map(rows => ink_of_rows(rows)) }
 
@@ -137,47 +139,32 @@ fn break_into_pages(take rows: List<Row>, height: Rows) -> List<List<Row>> {
   claim has_rows(result, old rows)
   claim are_from(result, old rows)
 
+  needed = List.filled_by(rows.size, i => room_needed(rows, i, height))
   var full = List<List<Row>>(), page = List<Row>()
-  groups = groups_of(rows)
-  spec all_groups = groups
-  for i, group in take groups {
-    invariant ink_of_groups(full) + ink_of_rows(page) == ink_of_groups(all_groups[..i])
-    invariant every done in all_groups[..i] { has_rows(full + [page], done) }
+  for i, row in take rows {
+    invariant ink_of_groups(full) + ink_of_rows(page) == ink_of_rows((old rows)[..i])
+    invariant has_rows(full + [page], (old rows)[..i])
 
-    if not page.is_empty() and page.size + group.size > height { full.push(replace(edit page, [])) }
+    if not page.is_empty() and page.size + needed[i] > height { full.push(replace(edit page, [])) }
 
-    for j, row in take group {
-      invariant ink_of_groups(full) + ink_of_rows(page)
-        == ink_of_groups(all_groups[..i]) + ink_of_rows(all_groups[i][..j])
-      invariant every done in all_groups[..i] { has_rows(full + [page], done) }
-      invariant has_rows(full + [page], all_groups[i][..j])
-
-      if page.size == height { full.push(replace(edit page, [])) }
-
-      // The gap between two blocks isn't needed at the top of a page.
-      if not (page.is_empty() and row.items.is_empty()) { page.push(row) }
-    }
+    // The gap between two blocks isn't needed at the top of a page.
+    if not (page.is_empty() and row.is_gap()) { page.push(row) }
   }
 
   full.push(page)
   full
 }
 
-// Divides the rows into runs that should share a page.
-fn groups_of(take rows: List<Row>) -> List<List<Row>> {
-  claim ink_of_groups(result) == ink_of_rows(old rows)
-  claim has_rows(result, old rows)
-  claim are_from(result, old rows)
+// Returns how many lines a page must have left, for this row to go on it. A heading needs room for
+// all that it's kept with, or if no page has that much, for its own rows.
+fn room_needed(rows: [Row], index: Size, height: Rows) -> Int {
+  starts_block = index == 0 or rows[index - 1].is_gap()
+  if not starts_block { return 1 }
 
-  var groups = List<List<Row>>(), group = List<Row>()
-  for row in take rows {
-    ends_group = not row.keeps_with_next
-    group.push(row)
-    if ends_group { groups.push(replace(edit group, [])) }
-  }
-
-  if not group.is_empty() { groups.push(group) }
-  groups
+  ahead = rows[index..].first_items(height + 1)
+  kept = (ahead.find_where(row => not row.keeps_with_next) else ahead.size - 1) + 1
+  if kept <= height { return kept }
+  ahead.find_where(row => row.is_gap()) else ahead.size
 }
 
 // Ends each row, and adds empty ones down to the foot of the page.
