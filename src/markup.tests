@@ -25,6 +25,11 @@ test "marks may be part of a word" {
     == [`paragraph: (p.[a]-[b.2]) x<été> {1,2}`]
 }
 
+test "a label may be named in any script" {
+  name = each("परिचय", "அறிமுகம்", "น้ำ", "e\u{301}te\u{301}", "図１", "شكل٣")
+  expect outline("a\{label:{name}} \{page:{name}}") == ["paragraph: a<{name}> [{name}]"]
+}
+
 test "a label that stands alone goes with the nearest word of its block" {
   expect outline(`a {label:x} b`) == ["paragraph: a <x>b"]
   expect outline("# A \{label:x}\nb") == ["title: A<x>", "paragraph: b"]
