@@ -23,7 +23,8 @@
   above 3,999 are printed in digits.
 - A label goes with the word that it touches, or else the next word of its paragraph or heading, or
   else the last. One that's alone in a paragraph goes with the chapter's next word, or else its last.
-- A label's name is made of letters, digits, `-`, `_` and `.`, and is matched exactly.
+- A label's name is made of any script's letters, accents, vowel signs and digits, and `-`, `_` and
+  `.`. It's matched exactly, so an accent has to be typed the same way each time.
 - A label that's missing or repeated, an unknown `{mark}`, a control character or text that isn't
   UTF-8 is a mistake. Nothing is published, and the last book stays.
 - Runs of spaces, tabs and line ends become one space. Lines are ragged right and never hyphenated,

@@ -220,5 +220,7 @@ fn parse_mark(mark: Str) -> Piece {
 }
 
 fn is_name_character(char: Char) -> Bool {
-  unicode.is_letter(char) or char.is_digit() or char is '-' | '_' | '.'
+  // These are accents and vowel signs, without which many scripts can't spell a word.
+  if unicode.category(char) is :nonspacing_mark | :spacing_mark { return not is_invisible(char) }
+  unicode.is_letter(char) or unicode.is_digit(char) or char is '-' | '_' | '.'
 }

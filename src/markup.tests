@@ -58,6 +58,7 @@ test "a mistake is reported with its line" {
 
   expect parse(`{label:}`) fails SyntaxError { line_number: 1, mistake: :bad_name }
   expect parse(`{page:a,b}`) fails SyntaxError { line_number: 1, mistake: :bad_name }
+  expect parse("\{page:a\u{fe0f}}") fails SyntaxError { line_number: 1, mistake: :bad_name }
   expect parse("a\u{1b}b") fails SyntaxError { line_number: 1, mistake: :control_character }
   expect parse(['\n', 0xff]) fails SyntaxError { line_number: 2, mistake: :not_utf8 }
 }
