@@ -32,7 +32,14 @@ pub fn Exchange.open(book_folder: Path) -> Exchange {
 }
 
 pub fn Exchange.begin_round(self) -> Round { Round { lock: io.lock(@gate(), shared: true) } }
-pub fn Exchange.wait_for_standstill(self) -> Standstill { Standstill { lock: io.lock(@gate()) } }
+
+pub fn Exchange.wait_for_standstill(self) -> Standstill {
+  claim if succeeds {
+    last io.lock(path, _, is_shared) returned _ and path == @gate() and not is_shared
+  }
+
+  Standstill { lock: io.lock(@gate()) }
+}
 
 // Returns none if another worker has the chapter.
 pub fn Exchange.claim_chapter(self, chapter: Str) -> Claim? {
@@ -67,6 +74,13 @@ pub fn Exchange.publish(self, _standstill: Standstill, bound: Book, width: Colum
   }
 
   claim if succeeds { io.save returned _ or io.sync_parent returned _ }
+
+  // The save is only skipped if the file has this very book already.
+  claim if succeeds {
+    io.save returned _ or any io.read(path, _) returned found {
+      path == @book_file() and found == bound.text(width).bytes
+    }
+  }
 
   text = bound.text(width)
   if read_if_present(@book_file()) is some(published) and published == text.bytes {

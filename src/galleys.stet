@@ -119,6 +119,13 @@ pub fn lay_out(view: Board, index: Size, source: [u8], edition: Digest) -> Galle
     }
   }
 
+  // Each page number fits in its room.
+  claim if succeeds {
+    every assumed in result.report.assumptions {
+      assumed.slot.width >= Reference { label: assumed.label, folio: assumed.folio }.text().size
+    }
+  }
+
   // Until the author edits the book, each slot carries on from the chapter's last report. So it
   // can only change a limited number of times, however many layouts there are.
   claim if succeeds { result.report.edition == edition }

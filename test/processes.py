@@ -23,7 +23,7 @@ def roman(number):
     return ""
 
 
-def write_book(folder, chapter_count, paragraph_count):
+def write_book(folder, chapter_count, paragraph_count, **page_size):
     """Each paragraph has a label, as NAME={label:NAME}, and a reference, as NAME@{page:NAME}."""
     rng = random.Random(1)
     vocabulary = ["w" * size for size in range(1, 11)]
@@ -39,7 +39,7 @@ def write_book(folder, chapter_count, paragraph_count):
                     words.insert(rng.randrange(len(words)), mark)
                 file.write(" ".join(words) + "\n\n")
     with open(f"{folder}/book.json", "w") as file:
-        json.dump({"front": names[:2], "chapters": names[2:]}, file)
+        json.dump({"front": names[:2], "chapters": names[2:], **page_size}, file)
     return names
 
 
@@ -123,7 +123,18 @@ def a_large_book_is_shared_out_and_published_once(chapter_count):
     assert "laid out" not in finish(start("build", "large"))
 
 
+def a_book_of_very_many_pages_is_printed_whole_and_brought_up_to_date():
+    names = write_book("long", 800, 20, width=20, lines=4)
+    finish(start("build", "long"))
+    with open(f"long/{names[-1]}", "a") as file:
+        file.write("late")
+    finish(start("build", "long"))
+    assert open("long/layout/book.txt").read().count("\f") > 100_000
+    proofread("long", names)
+
+
 nothing_settles_while_another_worker_is_in_a_round()
 a_claimed_chapter_is_left_until_it_is_released()
 the_last_worker_finishes_what_the_killed_ones_left()
+a_book_of_very_many_pages_is_printed_whole_and_brought_up_to_date()
 a_large_book_is_shared_out_and_published_once(int(sys.argv[1]) if sys.argv[1:] else 200)
