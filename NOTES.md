@@ -6,6 +6,15 @@
   of them keeps the rules below, so any is accepted.
 - **Is an author's edit "a relevant update"?** It's taken to be, like another worker's report.
   Editors take no lock, so an edit that's saved after the book was written may be left to the next run.
+- **Which side does a label mark in text without spaces,** such as Chinese? A paragraph there is one
+  long word, so the label stays with the character before it. If a page ends just there,
+  `{label:x}洪水` names the page before 洪水. It could go with the character after it instead.
+- **Should a number that only wandered get reserved room?** In long front matter it can, and it's
+  reported as having "kept flipping". Waiting for a true cycle would avoid that, but take more rounds.
+- **Should a stalled worker hold up the others?** It does, so that its update can't go unread. The
+  alternative is to give up with an error after a time limit.
+- **May several users work on one book?** Only the user who made layout/'s locks may open them, so
+  another has to delete layout/ first. The locks could be opened to all who may write there.
 
 ## Rules that must always hold
 1. Every page reference in the published book names the page where its target really falls.
@@ -27,6 +36,7 @@
   `.`. It's matched exactly, so an accent has to be typed the same way each time.
 - A label that's missing or repeated, an unknown `{mark}`, a control character or text that isn't
   UTF-8 is a mistake. Nothing is published, and the last book stays.
+- A chapter's lines end in LF or CR LF. A lone CR or a form feed counts as a space.
 - Runs of spaces, tabs and line ends become one space. Lines are ragged right and never hyphenated,
   but a word that's wider than the page is cut. A label in such a word stays with the character before
   it, or else the first. A single character that's wider than the page overruns its line.
@@ -37,9 +47,11 @@
   on one page. Otherwise it's at least kept whole with its underline, if that fits.
 - Any narrowing counts toward reserving room, even one from a number that only wandered while the book
   was settling. Each reservation is printed. After any edit, a chapter's counts start again the next
-  time that it's laid out.
-- A chapter is a path below the book's folder, outside layout/, and is listed once.
+  time that it's laid out. A heading's underline runs under any room that's reserved in it.
+- A chapter is a path below the book's folder, outside layout/, and is listed once. It may be a link,
+  but not one that leads out of that folder.
 - A chapter is edited if its bytes differ, whatever its modification time.
 - A book that comes out the same isn't written again.
-- A worker that's suspended keeps its locks, so the others wait until it's resumed or killed.
+- A worker that's suspended, or whose output is waiting for a reader such as `less`, keeps its locks.
+  The others wait until it goes on or is killed.
 - `build` uses no more workers than there are chapters. If a helper dies, it says so and carries on.
