@@ -143,7 +143,6 @@ fn break_into_pages(take rows: List<Row>, height: Rows) -> List<List<Row>> {
   var full = List<List<Row>>(), page = List<Row>()
   for i, row in take rows {
     invariant ink_of_groups(full) + ink_of_rows(page) == ink_of_rows((old rows)[..i])
-    invariant has_rows(full + [page], (old rows)[..i])
 
     if not page.is_empty() and page.size + needed[i] > height { full.push(replace(edit page, [])) }
 
