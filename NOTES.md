@@ -1,20 +1,7 @@
 # Notes
 
 ## Open questions
-- **May two runs give different books?** The spec doesn't say. Some books can settle in more than
-  one way, and which one is reached can depend on the workers' timing and on earlier runs. Every one
-  of them keeps the rules below, so any is accepted.
-- **Is an author's edit "a relevant update"?** It's taken to be, like another worker's report.
-  Editors take no lock, so an edit that's saved after the book was written may be left to the next run.
-- **Which side does a label mark in text without spaces,** such as Chinese? A paragraph there is one
-  long word, so the label stays with the character before it. If a page ends just there,
-  `{label:x}洪水` names the page before 洪水. It could go with the character after it instead.
-- **Should a number that only wandered get reserved room?** In long front matter it can, and it's
-  reported as having "kept flipping". Waiting for a true cycle would avoid that, but take more rounds.
-- **Should a stalled worker hold up the others?** It does, so that its update can't go unread. The
-  alternative is to give up with an error after a time limit.
-- **May several users work on one book?** Only the user who made layout/'s locks may open them, so
-  another has to delete layout/ first. The locks could be opened to all who may write there.
+None.
 
 ## Rules that must always hold
 1. Every page reference in the published book names the page where its target really falls.
@@ -24,6 +11,11 @@
 5. The workers always finish, even if a reference keeps flipping or one of them is killed.
 6. A chapter is only laid out again if something that it assumed has changed.
 7. A run that fails or is killed leaves a whole book, old or new, and never touches my chapters.
+8. The published index lists a page under a term exactly when a mark or span of that term really
+   falls on that page.
+9. Wherever the index is, the workers finish, every page reference stays right, and the book is never
+   called settled with a stale index.
+10. A mark takes no room: the text is set just as if a label stood there.
 
 ## Other rules that a user would notice
 - Page 1 is a right-hand page. Every chapter, even an empty or last one, takes whole sheets, and a
@@ -52,6 +44,31 @@
   but not one that leads out of that folder.
 - A chapter is edited if its bytes differ, whatever its modification time.
 - A book that comes out the same isn't written again.
-- A worker that's suspended, or whose output is waiting for a reader such as `less`, keeps its locks.
-  The others wait until it goes on or is killed.
 - `build` uses no more workers than there are chapters. If a helper dies, it says so and carries on.
+
+### The index
+- A mark goes with a word exactly as a label does. A span marks the pages of its `from` and its `to`,
+  which are in one chapter, and all between. Different terms' spans may overlap.
+- A term or subterm may hold spaces and punctuation. Outer spaces and tabs are dropped, inner runs
+  become one space, and the rest is matched exactly.
+- These are mistakes, reported with chapter and line: an empty term or subterm, a second `!`, a `{` in
+  a term, a mark that isn't closed on its line, a `to` with no open `from`, a `from` that's already
+  open or never closed, and `{index}` sharing its line with anything but spaces.
+- `{index}` may be in any chapter, and more than once. Spacing, headings and labels treat it as a
+  paragraph of its own. With no marks it prints `(no entries)`.
+- An entry has its pages in order and once each. Two or more in a row become a range, but no range
+  joins front matter to main pages.
+- Subterms follow their term, indented two spaces. A term with no pages of its own prints bare, and
+  stays with its first subterm as a heading does with its text.
+- Terms, and each term's subterms, are sorted character by character in Unicode order, ignoring case
+  and accents. Ties go by the exact text. Vowel signs aren't accents, and `ø` and `ß` are letters of
+  their own, which come after `z`.
+- Long entries wrap at spaces, with further lines indented four. A word that's too wide starts a new
+  line and is cut, with its comma. Page numbers never are: such a range breaks after its hyphen.
+- An edit that changes the entries updates the index in the same run. One that changes no entry is no
+  reason to lay the index out again.
+- If the index's length keeps flipping, it keeps its greatest length, with blank lines after the last
+  entry, and the run says so. Narrowings are counted as for a reference. The length includes any lines
+  that are left empty at the foot of a page, to keep a bare term with its subterm.
+- `index` prints the same lines that `{index}` does, without page feet or reserved room, even if no
+  chapter has `{index}`. What `work` would print goes to standard error.
