@@ -2,8 +2,9 @@
 // Setting a chapter must keep its ink, so that nothing is lost, repeated or moved.
 import ./markup { Block, Piece, Word }
 import ./pages { Item, Page }
+import ./terms { IndexMark }
 
-pub spec type Mark = byte(u8) | label(Text) | reference(Text)
+pub spec type Mark = byte(u8) | label(Text) | reference(Text) | index_mark(IndexMark)
 
 pub spec fn of_text(text: [u8]) -> [Mark] {
   text.flat_map(byte => if byte == ' ' { [] } else { [Mark.byte(byte)] })
@@ -14,6 +15,7 @@ pub spec fn of_piece(piece: Piece) -> [Mark] {
     :text(text) => of_text(text)
     :label(name) => [Mark.label(name)]
     :reference(name) => [Mark.reference(name)]
+    :mark(mark) => [Mark.index_mark(mark)]
   }
 }
 
@@ -26,6 +28,7 @@ pub spec fn of_item(item: Item) -> [Mark] {
     :text(text) => of_text(text)
     :label(name) => [Mark.label(name)]
     :reference(reference) => [Mark.reference(reference.label)]
+    :mark(mark) => [Mark.index_mark(mark)]
     :underline(_) | :line_end => []
   }
 }
@@ -39,6 +42,7 @@ pub spec fn spelled(marks: [Mark]) -> [u8] {
     :byte(byte) => if byte == '{' { [byte, byte] } else { [byte] }
     :label(name) => "\{label:".bytes + name.bytes + "}".bytes
     :reference(name) => "\{page:".bytes + name.bytes + "}".bytes
+    :index_mark(it) => "\{".bytes + it.kind.keyword.bytes + ":".bytes + it.written.bytes + "}".bytes
   })
 }
 

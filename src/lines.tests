@@ -10,6 +10,7 @@ fn show(item: Item) -> Text {
   match item {
     :text(text) | :underline(text) => text
     :label(name) => "<{name}>"
+    :mark(mark) => "<{mark.written}>"
     :reference(reference) => reference.text()
     :line_end => "\n"
   }

@@ -1,8 +1,10 @@
-// Reads a chapter's plain text into headings and paragraphs, with their labels and references.
+// Reads a chapter's plain text into headings and paragraphs, with their labels, references and
+// index marks.
 import unicode
 import ./ink { Mark }
+import ./terms { IndexMark, Kind, Term }
 
-pub type Piece = text(Str) | label(Str) | reference(Str)
+pub type Piece = text(Str) | label(Str) | reference(Str) | mark(IndexMark)
 
 // Pieces with no space between them, which stay on one line if they can.
 pub type Word = List<Piece>
@@ -15,6 +17,14 @@ pub table Mistake   | message: LogLine {
   control_character | "the text has a control character"
   bad_mark          | "expected \{label:NAME}, \{page:NAME}, or \{\{ for a brace"
   bad_name          | "a label's name is made of letters, digits, '-', '_' and '.'"
+  bad_index_mark    | "expected \{index:TERM}, \{index-from:TERM} or \{index-to:TERM}"
+  unclosed_mark     | "an index mark has to be closed on its line"
+  empty_term        | "an index term or subterm is empty"
+  second_subterm    | "an index term can only have one '!'"
+  brace_in_term     | "an index term can't have a '\{'"
+  span_not_open     | "this \{index-to:TERM} has no open \{index-from:TERM}"
+  span_already_open | "this \{index-from:TERM} is already open"
+  span_never_closed | "this \{index-from:TERM} has no \{index-to:TERM} in its chapter"
 }
 
 pub data SyntaxError { line_number: Int, mistake: Mistake }
@@ -23,8 +33,11 @@ type Parser {
   blocks: List<Block> = [],
   // The words of the block that's being read.
   words: List<Word> = [],
-  // Labels and invisible characters that stood alone, and are waiting for a word to attach to.
+  // Labels, marks and invisible characters that stood alone, and are waiting for a word.
   loose: List<Piece> = [],
+  line_number: Int = 0,
+  // The line on which each open span began.
+  open_spans: Map<Term, Int> = Map(),
 }
 
 // What the author wrote, without its spacing and the signs that begin its headings.
@@ -62,13 +75,19 @@ pub fn parse(source: [u8]) -> List<Block> {
   // Every character, label and reference that was written is in the blocks, once and in order.
   claim if succeeds { ink.spelled(ink.of_blocks(result)) == wording(source) }
 
-  var parser = Parser {}, line_number = 0
+  var parser = Parser {}
   for line in (source.strip_prefix("\u{feff}") else source).split('\n') {
     invariant read_so_far(parser) + _rest.remaining().flat_map(left => wording_of_line(left))
       == wording(source)
 
-    line_number += 1
-    parser.add_line(line) catch mistake { fail SyntaxError { line_number, mistake } }
+    parser.line_number += 1
+    parser.add_line(line) catch mistake {
+      fail SyntaxError { line_number: parser.line_number, mistake }
+    }
+  }
+
+  if parser.open_spans.values().min() is some(line_number) {
+    fail SyntaxError { line_number, mistake: :span_never_closed }
   }
 
   parser.finish()
@@ -105,11 +124,9 @@ fn Parser.add_words(edit self, line: Str) {
   from line
   claim if succeeds { read_so_far(self) == read_so_far(old self) + unspaced(line) }
 
-  for text in line.words() {
-    invariant read_so_far(self) + _rest.remaining().flat_map(left => wording_of_word(left))
-      == read_so_far(old self) + unspaced(line)
-
+  for text in split_words(line) {
     var word = parse_word(text)
+    track_spans(edit @open_spans, word, @line_number)
     is_seen = word.any(is_visible)
     if not is_seen { word = word.filter(piece => not is_spacing(piece)) }
     prove spelling(word) == wording_of_word(text)
@@ -122,11 +139,52 @@ fn Parser.add_words(edit self, line: Str) {
   }
 }
 
+// Splits a line at its spaces, apart from those in an index mark.
+fn split_words(line: Str) -> List<Str> {
+  var words = List<Str>(), rest = line.trim_start()
+  while not rest.is_empty() {
+    size = first_word_size(rest)
+    words.push(rest[..size])
+    rest = rest[size..].trim_start()
+  }
+
+  words
+}
+
+fn first_word_size(text: [u8]) -> Size {
+  var at = 0
+  while at < text.size and not text[at].is_space() {
+    if text[at] != '{' {
+      at += 1
+    } else if text[at..].starts_with("\{index") {
+      at += text[at..].find_or_end('}')
+    } else {
+      at += if text[at..].starts_with("\{\{") { 2 } else { 1 }
+    }
+  }
+
+  at
+}
+
+fn track_spans(edit open_spans: Map<Term, Int>, word: Word, line_number: Int) {
+  for piece in word {
+    :mark(mark) = piece else continue
+    match mark.kind {
+      :here => {}
+      :from => {
+        if open_spans.has(mark.term()) { fail Mistake.span_already_open }
+        open_spans[mark.term()] = line_number
+      }
+      :to => if open_spans.swap_remove(mark.term()) is none { fail Mistake.span_not_open }
+    }
+  }
+}
+
 // A label has to go with something that the reader can find on the page.
 fn is_visible(piece: Piece) -> Bool {
   match piece {
     :text(text) => not text.chars.all(is_invisible)
-    :label(_) => false
+    :label(_) | :mark(_) => false
     :reference(_) => true
   }
 }
@@ -170,10 +228,10 @@ fn Parser.finish(take self) -> List<Block> {
 }
 
 fn parse_word(text: Str) -> Word {
-  proved require not text.bytes.has(' ')
   claim if succeeds { spelling(result) == text.bytes }
 
   for char in text.chars {
+    if char is '\t' | '\r' | '\u{c}' { continue }  // These are spaces, in an index mark.
     if char is '\u{0}'..='\u{1f}' | '\u{7f}'..='\u{9f}' { fail Mistake.control_character }
   }
 
@@ -193,7 +251,10 @@ fn parse_word(text: Str) -> Word {
       prove spelling(pieces) + after.bytes == text.bytes
       rest = after
     } else {
-      (mark, some(after)) = marked.cut('}') else fail Mistake.bad_mark
+      (mark, some(after)) = marked.cut('}') else {
+        fail if marked.starts_with("index") { Mistake.unclosed_mark } else { Mistake.bad_mark }
+      }
+
       prove marked.bytes == mark.bytes + "}".bytes + after.bytes
       pieces.push(parse_mark(mark))
       prove spelling(pieces) + after.bytes == text.bytes
@@ -213,10 +274,20 @@ fn parse_mark(mark: Str) -> Piece {
     ink.spelled(ink.of_piece(result)) == "\{".bytes + mark.bytes + "}".bytes
   }
 
+  if mark.starts_with("index") { return :mark(parse_index_mark(mark)) }
   (kind, some(name)) = mark.cut(':') else fail Mistake.bad_mark
   if kind is not "label" | "page" { fail Mistake.bad_mark }
   if name.is_empty() or not name.char_list().all(is_name_character) { fail Mistake.bad_name }
   if kind == "label" { :label(name) } else { :reference(name) }
+}
+
+fn parse_index_mark(text: Str) -> IndexMark {
+  (keyword, some(written)) = text.cut(':') else fail Mistake.bad_index_mark
+  kind = Kind.all.first_where(kind => kind.keyword == keyword) else fail Mistake.bad_index_mark
+  if written.has('{') { fail Mistake.brace_in_term }
+  if written.count("!") > 1 { fail Mistake.second_subterm }
+  if written.split('!').any(part => part.trim().is_empty()) { fail Mistake.empty_term }
+  IndexMark { kind, written }
 }
 
 fn is_name_character(char: Char) -> Bool {

@@ -1,4 +1,5 @@
-// Shows each block on a line, with a space between words, labels in <> and references in [].
+// Shows each block on a line, with a space between words, labels and marks in <> and references
+// in [].
 fn outline(source: Str) -> List<Text> {
   parse(source).map(block => {
     words = block.words.map(word => word.map(piece => show(piece)).join(""))
@@ -11,6 +12,7 @@ fn show(piece: Piece) -> Text {
     :text(text) => text
     :label(name) => "<{name}>"
     :reference(name) => "[{name}]"
+    :mark(mark) => "<{mark.kind.name}:{mark.term().main}/{mark.term().sub else ""}>"
   }
 }
 
@@ -61,6 +63,47 @@ test "a mistake is reported with its line" {
   expect parse("\{page:a\u{fe0f}}") fails SyntaxError { line_number: 1, mistake: :bad_name }
   expect parse("a\u{1b}b") fails SyntaxError { line_number: 1, mistake: :control_character }
   expect parse(['\n', 0xff]) fails SyntaxError { line_number: 2, mistake: :not_utf8 }
+}
+
+test "a term may hold spaces and punctuation, and its spacing is tidied" {
+  expect outline("a\{index: \tDarcy,  Henry\t(d. 1858): ! law\u{c}of\r}b c")
+    == ["paragraph: a<here:Darcy, Henry (d. 1858):/law of>b c"]
+  expect outline("\{index:\u{a0}a \u{a0} b} c") == ["paragraph: <here:\u{a0}a \u{a0} b/>c"]
+}
+
+test "a doubled brace doesn't begin an index mark" {
+  expect outline(`{{index:a  b} {{{index:c d}`) == [`paragraph: {index:a b} {<here:c d/>`]
+}
+
+test "spans may overlap, and may be opened again once they're closed" {
+  expect outline(
+    `{index-from:a}{index-from:a!b}x{index-to: a }{index-from:a}{index-to:a ! b}{index-to:a}`
+  ) == ["paragraph: <from:a/><from:a/b>x<to:a/><from:a/><to:a/b><to:a/>"]
+}
+
+test "a mistake in an index mark is reported with its line" {
+  (text, mistake) = each(
+    (`{index:}`, Mistake.empty_term),
+    ("\{index: \t}", Mistake.empty_term),
+    (`{index:!b}`, Mistake.empty_term),
+    (`{index-from:a! }`, Mistake.empty_term),
+    (`{index:a!b!c}`, Mistake.second_subterm),
+    (`{index:a {{b}`, Mistake.brace_in_term),
+    (`{index:a {label:b}`, Mistake.brace_in_term),
+    ("\{index:a\nb}", Mistake.unclosed_mark),
+    ("\{index:a\u{1b}}", Mistake.control_character),
+    (`{index a}`, Mistake.bad_index_mark),
+    (`{index-of:a}`, Mistake.bad_index_mark),
+    (`{index-to:a}{index-from:a}`, Mistake.span_not_open),
+    (`{index-from:a}{index-to:A}`, Mistake.span_not_open),
+    (`{index-from: open}`, Mistake.span_already_open),
+    ("\{index-from:a}\n\{index-from:b}", Mistake.span_never_closed),
+  )
+
+  expect parse("\{index-from:open}a\n\n{text}\n\{index-to:open}") fails SyntaxError {
+    line_number: 3,
+    mistake,
+  }
 }
 
 test "a form feed can't forge a page break" { expect outline("a\u{c}b") == ["paragraph: a b"] }

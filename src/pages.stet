@@ -1,7 +1,8 @@
-// A page that has been set. Labels and references keep their places among its text, so that they
-// can be checked on the very pages that are printed.
+// A page that has been set. Labels, references and index marks keep their places among its text, so
+// that they can be checked on the very pages that are printed.
 import json { Json }
 import ./folios { Folio, Numerals }
+import ./terms { IndexMark }
 
 // The narrowest page still has room for any page number, and the shortest for a heading and a line.
 pub type Columns = Int where 20 <= it <= 1000, "must be 20 to 1000"
@@ -13,7 +14,14 @@ pub data Format { width: Columns, lines: Rows, numerals: Numerals }
 // The folio is none while nobody has said where the label is.
 pub data Reference { label: Text, folio: Folio? }
 
-pub type Item = text(Text) | label(Text) | reference(Reference) | underline(Text) | line_end
+pub type Item =
+  | text(Text)
+  | label(Text)
+  | reference(Reference)
+  | mark(IndexMark)
+  | underline(Text)
+  | line_end
+
 pub data Page { folio: Folio, items: List<Item> }
 
 pub Page is Json
@@ -28,7 +36,7 @@ pub fn Reference.text(self) -> Text { @folio?.text() else "?" }
 spec fn in_print(item: Item) -> [u8] {
   match item {
     :text(text) | :underline(text) => text.bytes
-    :label(_) => []
+    :label(_) | :mark(_) => []
     :reference(reference) => if reference.folio is some(folio) {
       folio.text().bytes
     } else {
@@ -47,7 +55,7 @@ pub fn Page.text(self, width: Columns) -> Text {
   for item in @items {
     match item {
       :text(text) | :underline(text) => printed.add(text)
-      :label(_) => {}
+      :label(_) | :mark(_) => {}
       :reference(reference) => printed.add(reference.text())
       :line_end => printed.add("\n")
     }

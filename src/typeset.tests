@@ -208,11 +208,24 @@ test "every label is set once, on the same line as the character that it goes wi
         expect name == "{line_of_label.size}"
         line_of_label.push(line)
       }
-      :underline(_) => {}
+      :underline(_) | :mark(_) => {}
       :line_end => line += 1
     }
   }
 
   // In a chapter with no words, the labels are on the first line.
   expect line_of_label == anchors.map(anchor => if anchor < 0 { 0 } else { line_of_char[anchor] })
+}
+
+test "a mark is set just as a label would be, whatever spaces its term holds" (steps: List<Step>) {
+  (text, _) = labeled_text(steps)
+  marked = pages_of(text.replace(`{label:`, "\{index: a long\tterm ! ")).map(page => {
+    items = page.items.map(item => {
+      if item is :mark(mark) { Item.label(mark.term().sub else "") } else { item }
+    })
+
+    Page { ..page, items }
+  })
+
+  expect marked == pages_of(text)
 }
