@@ -1,4 +1,5 @@
 // The marks that put a page in the index, and the terms that they name.
+import unicode
 
 pub table Kind | keyword: Str {
   here         | "index"
@@ -17,3 +18,24 @@ pub fn IndexMark.term(self) -> Term {
 }
 
 fn single_spaced(text: Str) -> Text { text.words().list().join(" ") }
+
+// A term comes before its subterms, since no subterm is empty.
+pub fn Term.sort_key(self) -> (Text, Text, Text, Text) {
+  sub = @sub else ""
+  (plain(@main), @main, plain(sub), sub)
+}
+
+// Leaves out case and accents. Composing again puts Hangul's syllables back where Unicode has them.
+fn plain(text: Str) -> Text {
+  var letters = ""
+  for char in unicode.nfd(text).chars {
+    if not is_accent(char) { letters.push_char(char) }
+  }
+
+  unicode.nfc(unicode.fold_simple(letters))
+}
+
+// An accent goes on any script's letters. A vowel sign has a script of its own.
+fn is_accent(char: Char) -> Bool {
+  unicode.category(char) is :nonspacing_mark and unicode.script(char) is :inherited
+}
