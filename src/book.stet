@@ -1,6 +1,8 @@
 // Binds the chapters' pages into a book. The rules are checked here on the pages themselves, so
 // they don't depend on the reports, or on how the workers came to agree.
 import ./folios { Folio }
+import ./indexing
+import ./listing
 import ./pages { Columns, Page, has_label }
 
 // `openings` has the index of each chapter's first page.
@@ -122,6 +124,11 @@ fn find_labels(set: [Page]) -> Map<Text, Folio> {
   }
 
   found
+}
+
+// The index's lines, for the marks that are on these very pages.
+pub fn Book.index(self, width: Columns) -> List<Text> {
+  listing.lines_of(indexing.entries_of(indexing.marks_on(@pages)), width).map(line => line.text)
 }
 
 // A form feed separates the pages, as printers and pagers expect.

@@ -1,5 +1,6 @@
 // Works out the index's entries from the pages that the marks fall on.
 import ./folios { Folio, Numerals }
+import ./pages { Page }
 import ./terms { IndexMark, Term }
 
 pub data Sighting { mark: IndexMark, folio: Folio }
@@ -8,6 +9,17 @@ pub data Sighting { mark: IndexMark, folio: Folio }
 pub data Run { first: Int, last: Int, numerals: Numerals }
 
 pub data Entry { term: Term, runs: List<Run> }
+
+pub fn marks_on(set: [Page]) -> List<Sighting> {
+  var marks = List<Sighting>()
+  for page in set {
+    for item in page.items {
+      if item is :mark(mark) { marks.push(Sighting { mark, folio: page.folio }) }
+    }
+  }
+
+  marks
+}
 
 // The marks are in the book's order. A term that only has subterms gets no entry of its own.
 pub fn entries_of(marks: [Sighting]) -> List<Entry> {

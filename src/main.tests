@@ -305,3 +305,72 @@ test "a helper lays out the chapters, and leaves them for another to publish" wi
     expect work()[0] == "published the book"
   })
 }
+
+// Returns the lines that `index` prints.
+fn index_lines() -> List<Text> {
+  ran = run_command("index bk")
+  expect ran.exit_code == 0 and ran.stdout.ends_with("\n")
+  ran.stdout.lines().map(line => Text(line))
+}
+
+test "index does what work does, but its standard output is only the index" with scenarios {
+  with_book(() => {
+    write_file("bk/b", `Middle{index:half way}`)
+    ran = run_command("index bk")
+    expect ran.exit_code == 0 and ran.stdout == "half way, 3\n"
+    expect ran.stderr.ends_with("book\nsettled: 3 chapters on 6 pages, in bk/layout/book.txt\n")
+    expect published().starts_with("Go to 5.") and work().size == 1
+    expect run_command("index elsewhere").exit_code == 2
+  })
+}
+
+test "the index is sorted, and wrapped at the book's width" with scenarios {
+  with_book(() => {
+    write_contents(`"chapters": ["a"]`)
+    write_file(
+      "bk/a",
+      `One {index:Zinc}{index:Newark}{index:turkey}{index:Émile}{index:New York}{index:Turkey}`
+        + `{index:ember}{index:eon} {index:river ! mouth} {index:river!Delta} `
+        + `{index:river!bank, left and right}{index:Darcy, Henry (1803-1858)}`
+        + `{index:hydrometeorologically wet} two {{index:no}.`,
+    )
+    expect index_lines() == [
+      "Darcy, Henry",
+      "    (1803-1858), 1",
+      "ember, 1",
+      "Émile, 1",
+      "eon, 1",
+      "hydrometeorologicall",
+      "    y wet, 1",
+      "New York, 1",
+      "Newark, 1",
+      "river",
+      "  bank, left and",
+      "    right, 1",
+      "  Delta, 1",
+      "  mouth, 1",
+      "Turkey, 1",
+      "turkey, 1",
+      "Zinc, 1",
+    ]
+  })
+}
+
+test "index reports a mistake in a mark with its chapter and line, and prints nothing"
+    with scenarios {
+  with_book(() => {
+    (text, message) = each(
+      (
+        "# Rain\n\nIt \{index-from:rain} falls\nand \{index-from:hail} stops. \{index-to:hail}\n",
+        `a:3: this {index-from:TERM} has no {index-to:TERM} in its chapter`,
+      ),
+      (
+        "A river\nhas a \{index:river!delta!silt} delta.\n",
+        "a:2: an index term can only have one '!'",
+      ),
+    )
+    write_file("bk/a", text)
+    expect run_command("index bk")
+      == CommandResult { exit_code: 1, stderr: "chapters: {message}\n" }
+  })
+}

@@ -11,15 +11,24 @@ import ./manuscript { BookError, Manuscript }
 import ./markup
 import ./reports { Digest }
 
-pub type Worker { book_folder: Path, exchange: Exchange }
+pub type Worker { book_folder: Path, exchange: Exchange, news: Stream }
 
-pub data Settled { book_file: Path, chapter_count: Size, page_count: Size, notes: List<Text> }
+// Where a worker says what it has done.
+pub type Stream = stdout | stderr
+
+pub data Settled {
+  book_file: Path,
+  chapter_count: Size,
+  page_count: Size,
+  notes: List<Text>,
+  index: List<Text>,
+}
 
 type RoundEnd = all_agree | look_again | all_claimed(first: Text)
 
-pub fn Worker.new(book_folder: Path) -> Worker {
+pub fn Worker.new(book_folder: Path, news: Stream = :stdout) -> Worker {
   _ = manuscript.read(book_folder)  // Nothing is made in a folder that isn't a book.
-  Worker { book_folder, exchange: Exchange.open(book_folder) }
+  Worker { book_folder, exchange: Exchange.open(book_folder), news }
 }
 
 // Works until the published book is the one that the author's files now describe.
@@ -116,7 +125,7 @@ fn Worker.attempt(self, round: Round, view: Board, job: Job, edition: Digest) ->
   }
 
   @exchange.post(round, held, galley)
-  log("laid out {chapter.name} on {galley.pages.size} pages ({describe(job.reason)})")
+  @log("laid out {chapter.name} on {galley.pages.size} pages ({describe(job.reason)})")
   true
 }
 
@@ -155,7 +164,7 @@ fn Worker.confirm(self) -> Settled? {
   }
 
   Agreement { view, bound } = try agreement.reach(written, posted)
-  if @exchange.publish(standstill, bound, written.width) { log("published the book") }
+  if @exchange.publish(standstill, bound, written.width) { @log("published the book") }
 
   // The gate doesn't hold back the author's editor, so look for an edit that came meanwhile.
   if manuscript.read(@book_folder) != written { return none }
@@ -165,6 +174,7 @@ fn Worker.confirm(self) -> Settled? {
     chapter_count: written.sources.size,
     page_count: bound.pages.size,
     notes: labels.reservations(view),
+    index: bound.index(written.width),
   }
 }
 
@@ -178,7 +188,13 @@ fn describe(reason: Reason) -> Text {
   }
 }
 
+fn Worker.log(self, message: Str) { @news.print("worker {Process.pid()}: {message}") }
+
 // Each line is written at once and whole, since several workers may share the output.
-fn log(message: Str) {
-  io.write_stdout("worker {Process.pid()}: {printf.replace_control_chars(message)}\n")
+pub fn Stream.print(self, line: Str) {
+  safe = printf.replace_control_chars(line)
+  match self {
+    :stdout => io.write_stdout("{safe}\n")
+    :stderr => io.print_error(safe)
+  }
 }

@@ -28,6 +28,7 @@ expect_text book/layout/book.txt 'See page 3.'
 
 # Lost output is an error, even if it's only the verdict.
 expect_exit 2 sh -c '"$PROGRAM" work book > /dev/full'
+expect_exit 2 sh -c '"$PROGRAM" index book > /dev/full'
 
 # A link in the layout folder can't turn publishing into overwriting a chapter.
 ln -sf ../a.txt book/layout/book.txt
