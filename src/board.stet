@@ -1,6 +1,7 @@
-// One worker's view of the whole book: where the reports put each chapter and each label, and which
-// chapters were laid out on assumptions that no longer hold.
+// One worker's view of the whole book: where the reports put each chapter, label and index mark,
+// and which chapters were laid out on assumptions that no longer hold.
 import ./folios { Folio }
+import ./indexing { Entry, Sighting }
 import ./pages { Format }
 import ./reports { Digest, Report }
 
@@ -11,6 +12,7 @@ pub type Board {
   pub readonly chapters: List<Chapter>,
   pub readonly first_pages: List<Int>,
   pub readonly label_folios: Map<Text, Folio>,
+  pub readonly entries: List<Entry>,
 }
   claim follow_on(@chapters, @first_pages)
   claim every label, folio in @label_folios { falls_on(@chapters, @first_pages, label, folio) }
@@ -71,7 +73,8 @@ pub fn Board.new(take chapters: List<Chapter>) -> Board {
 
   first_pages = first_pages_of(chapters)
   label_folios = find_labels(chapters, first_pages)
-  Board { chapters, first_pages, label_folios }
+  entries = indexing.entries_of(find_marks(chapters, first_pages))
+  Board { chapters, first_pages, label_folios, entries }
 }
 
 fn first_pages_of(chapters: [Chapter]) -> List<Int> {
@@ -97,6 +100,21 @@ fn find_labels(chapters: [Chapter], first_pages: [Int]) -> Map<Text, Folio> {
     for place in report.places {
       number = first_pages[i] + place.offset
       found[place.label] = Folio { number, numerals: chapter.format.numerals }
+    }
+  }
+
+  found
+}
+
+fn find_marks(chapters: [Chapter], first_pages: [Int]) -> List<Sighting> {
+  require first_pages.size == chapters.size
+
+  var found = List<Sighting>()
+  for i, chapter in chapters {
+    report = chapter.report else continue
+    for place in report.marks {
+      folio = Folio { number: first_pages[i] + place.offset, numerals: chapter.format.numerals }
+      found.push(Sighting { mark: place.mark, folio })
     }
   }
 

@@ -1,5 +1,6 @@
-import ./reports { Assumption, PageCount, Place }
+import ./reports { Assumption, MarkPlace, PageCount, Place }
 import ./slots { Slot }
+import ./terms { IndexMark }
 
 const format = Format { width: 20, lines: 4, numerals: :arabic }
 
@@ -55,4 +56,14 @@ test "a chapter is redone when a label that it refers to moves, appears or goes"
 test "a reference to a label that's nowhere isn't redone for ever" {
   citing = Report { ..reported(1, 2), assumptions: [assuming("x", none)] }
   expect board_of([citing]).jobs().is_empty()
+}
+
+fn marking(first_page: Int, offset: Size) -> Report {
+  mark = IndexMark { kind: :here, written: "rain" }
+  Report { ..reported(first_page, 2), marks: [MarkPlace { mark, offset }] }
+}
+
+test "a chapter's marks move with it, even before it's laid out again" {
+  entries = board_of([marking(1, 1), reported(3, 4), marking(5, 0)]).entries
+  expect entries.size == 1 and entries[0].runs.map(run => run.first) == [2, 7]
 }

@@ -5,7 +5,7 @@ import ./ink
 import ./lines { Insert }
 import ./markup { Block }
 import ./pages { Page, Reference, has_label }
-import ./reports { Assumption, Digest, Place, Report }
+import ./reports { Assumption, Digest, MarkPlace, Place, Report }
 import ./slots { Slot }
 import ./typeset
 
@@ -163,6 +163,7 @@ pub fn lay_out(view: Board, index: Size, source: [u8], edition: Digest) -> Galle
     assumptions,
     page_count: set.size,
     places: places_in(set),
+    marks: marks_in(set),
     edition,
   }
 
@@ -211,8 +212,20 @@ fn places_in(set: [Page]) -> List<Place> {
   places
 }
 
+fn marks_in(set: [Page]) -> List<MarkPlace> {
+  var marks = List<MarkPlace>()
+  for offset, page in set {
+    for item in page.items {
+      if item is :mark(mark) { marks.push(MarkPlace { mark, offset }) }
+    }
+  }
+
+  marks
+}
+
 // A galley's file has three lines: a checksum, the report and the pages. Change this prefix along
 // with their layout, or with how pages are set, and files from other versions will be made again.
+// A new field needs no new prefix if its default is right for the older files.
 const checksum_prefix = "galley-5 "
 
 pub fn Galley.encode(self) -> Text {

@@ -47,7 +47,7 @@ test "reserved room is given back after an edit" {
 }
 
 test "a galley's file reads back, and any damage to it is noticed" (position: u16, new_byte: u8?) {
-  galley = attempts(`é "a" {label:x} {page:x} {page:nowhere}`, :roman)[1]
+  galley = attempts(`é "a" {label:x} {page:x} {page:nowhere} {index:a b!c}`, :roman)[1]
   file = galley.encode().into_bytes()
   expect decode(file) == galley and decode_report(file) == galley.report
 
@@ -57,4 +57,17 @@ test "a galley's file reads back, and any damage to it is noticed" (position: u1
   if damaged != file {
     expect decode(damaged) is none and decode_report(damaged) is none
   }
+}
+
+test "a report says where the marks fell" {
+  marks = attempts("a\{index:x}\n{filler(8)}\{index:y}b", :arabic)[0].report.marks
+  expect marks.map(place => "{place.mark.written} {place.offset}") == ["x 0", "y 2"]
+}
+
+test "a report from before there were index marks still reads" {
+  report = attempts("a", :arabic)[0].report
+  body = "\{\"source\":\"{report.source}\","
+    + `"format":{"width":20,"lines":4,"numerals":"arabic"},"first_page":1,"assumptions":[],`
+    + "\"page_count\":2,\"places\":[],\"edition\":\"first\"}\n[]\n"
+  expect decode_report("galley-5 {reports.digest(body)}\n{body}") == report
 }

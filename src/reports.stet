@@ -5,6 +5,7 @@ import sha256
 import ./folios { Folio }
 import ./pages { Format }
 import ./slots { Slot }
+import ./terms { IndexMark }
 
 // A SHA-256, in hex.
 pub type Digest = Text
@@ -13,6 +14,7 @@ pub type PageCount = Size where it > 0 and it % 2 == 0
 
 // `offset` counts pages from the chapter's first, so it stays true when the chapter moves.
 pub data Place { label: Text, offset: Size }
+pub data MarkPlace { mark: IndexMark, offset: Size }
 
 // What the chapter printed for a label, and the room that it gave it.
 pub data Assumption { label: Text, folio: Folio?, slot: Slot }
@@ -26,6 +28,7 @@ pub data Report {
   // What it found.
   page_count: PageCount,
   places: List<Place>,
+  marks: List<MarkPlace> = [],
   // The version of the whole book in which its slots' narrowings were counted.
   edition: Digest,
 }
