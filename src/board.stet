@@ -19,7 +19,7 @@ pub type Board {
   claim knows_every_label(@chapters, @label_folios)
 
 // Why a chapter has to be laid out.
-pub type Reason = new | edited | reformatted | moved | target_moved(label: Text)
+pub type Reason = new | edited | reformatted | moved | target_moved(label: Text) | entries_changed
 
 pub data Job { index: Size, reason: Reason }
 
@@ -57,6 +57,7 @@ pub spec fn is_current(board: Board, index: Int) -> Bool {
     and report.source == board.chapters[index].source
     and report.format == board.chapters[index].format
     and report.first_page == board.first_pages[index]
+    and (report.entries is none or report.entries == board.entries)
     and every assumed in report.assumptions {
       assumed.folio == board.label_folios.get(assumed.label)
     }
@@ -130,6 +131,7 @@ fn Board.staleness(self, index: Size) -> Reason? {
   if report.source != chapter.source { return :edited }
   if report.format != chapter.format { return :reformatted }
   if report.first_page != @first_pages[index] { return :moved }
+  if report.entries is some(listed) and listed != @entries { return :entries_changed }
   wrong = try report.assumptions.first_where(assumed => {
     assumed.folio != @label_folios.get(assumed.label)
   })
@@ -145,17 +147,21 @@ pub fn Board.jobs(self) -> List<Job> {
 
   claim result.is_empty() == every i in 0..@chapters.size { is_current(self, i) }
 
-  var unmeasured = List<Job>(), misplaced = List<Job>()
+  var unmeasured = List<Job>(), misplaced = List<Job>(), indexed = List<Job>()
   for index in 0..@chapters.size {
     reason = @staleness(index) else continue
     match reason {
       :new | :edited | :reformatted => unmeasured.push(Job { index, reason })
-      :moved | :target_moved(_) => misplaced.push(Job { index, reason })
+      _ if @chapters[index].report?.entries is not none => indexed.push(Job { index, reason })
+      :moved | :target_moved(_) | :entries_changed => misplaced.push(Job { index, reason })
     }
   }
 
   // While a length is still to come, moving the other chapters would likely be wasted work.
-  if unmeasured.is_empty() { misplaced } else { unmeasured }
+  if not unmeasured.is_empty() { return unmeasured }
+
+  // An index waits for the other chapters, whose marks may yet move, or move back.
+  if misplaced.is_empty() { indexed } else { misplaced }
 }
 
 // When there's nothing left to do, every page number that a chapter printed is where the chapter

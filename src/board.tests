@@ -67,3 +67,11 @@ test "a chapter's marks move with it, even before it's laid out again" {
   entries = board_of([marking(1, 1), reported(3, 4), marking(5, 0)]).entries
   expect entries.size == 1 and entries[0].runs.map(run => run.first) == [2, 7]
 }
+
+test "an index is redone when the entries change, once the other chapters agree" {
+  listing = Report { ..reported(3, 2), entries: board_of([marking(1, 0)]).entries }
+  expect board_of([marking(1, 0), listing]).jobs().is_empty()
+  expect board_of([marking(1, 1), listing]).jobs() == [Job { index: 1, reason: :entries_changed }]
+  expect board_of([marking(1, 1), listing, reported(9, 2)]).jobs()
+    == [Job { index: 2, reason: :moved }]
+}

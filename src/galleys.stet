@@ -1,8 +1,10 @@
 // Lays out one chapter on what the board says about the others.
 import json { Json }
 import ./board { Board }
+import ./indexing { Entry }
 import ./ink
 import ./lines { Insert }
+import ./listing { IndexLine }
 import ./markup { Block }
 import ./pages { Page, Reference, has_label }
 import ./reports { Assumption, Digest, MarkPlace, Place, Report }
@@ -110,7 +112,7 @@ pub fn lay_out(view: Board, index: Size, source: [u8], edition: Digest) -> Galle
   }
 
   claim if succeeds {
-    any typeset.set_pages(_, asked, _, given) returned made {
+    any typeset.set_pages(_, asked, _, given, _) returned made {
       asked == result.report.format
         and made == result.pages
         and every assumed in result.report.assumptions {
@@ -155,12 +157,20 @@ pub fn lay_out(view: Board, index: Size, source: [u8], edition: Digest) -> Galle
     inserts[label] = Insert { folio: reference.folio, width: slot.width }
   }
 
-  set = typeset.set_pages(blocks, chapter.format, first_page, inserts)
+  var entries: List<Entry>? = none, indexes = List<List<IndexLine>>()
+  index_count = blocks.count(block => block.style is :index)
+  if index_count > 0 {
+    entries = view.entries
+    indexes = List.filled(index_count, listing.lines_of(view.entries, chapter.format.width))
+  }
+
+  set = typeset.set_pages(blocks, chapter.format, first_page, inserts, indexes)
   report = Report {
     source: reports.digest(source),
     format: chapter.format,
     first_page,
     assumptions,
+    entries,
     page_count: set.size,
     places: places_in(set),
     marks: marks_in(set),

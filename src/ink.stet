@@ -1,10 +1,11 @@
-// For claims: what a text says, leaving out how it's spaced, broken into lines and underlined.
+// For claims: what a text says, leaving out how it's spaced, broken into lines and underlined, and
+// what its index lists.
 // Setting a chapter must keep its ink, so that nothing is lost, repeated or moved.
 import ./markup { Block, Piece, Word }
 import ./pages { Item, Page }
 import ./terms { IndexMark }
 
-pub spec type Mark = byte(u8) | label(Text) | reference(Text) | index_mark(IndexMark)
+pub spec type Mark = byte(u8) | label(Text) | reference(Text) | index_mark(IndexMark) | index
 
 pub spec fn of_text(text: [u8]) -> [Mark] {
   text.flat_map(byte => if byte == ' ' { [] } else { [Mark.byte(byte)] })
@@ -16,6 +17,7 @@ pub spec fn of_piece(piece: Piece) -> [Mark] {
     :label(name) => [Mark.label(name)]
     :reference(name) => [Mark.reference(name)]
     :mark(mark) => [Mark.index_mark(mark)]
+    :index => [Mark.index]
   }
 }
 
@@ -29,7 +31,8 @@ pub spec fn of_item(item: Item) -> [Mark] {
     :label(name) => [Mark.label(name)]
     :reference(reference) => [Mark.reference(reference.label)]
     :mark(mark) => [Mark.index_mark(mark)]
-    :underline(_) | :line_end => []
+    :index => [Mark.index]
+    :underline(_) | :entry(_) | :line_end => []
   }
 }
 
@@ -43,6 +46,7 @@ pub spec fn spelled(marks: [Mark]) -> [u8] {
     :label(name) => "\{label:".bytes + name.bytes + "}".bytes
     :reference(name) => "\{page:".bytes + name.bytes + "}".bytes
     :index_mark(it) => "\{".bytes + it.kind.keyword.bytes + ":".bytes + it.written.bytes + "}".bytes
+    :index => "\{index}".bytes
   })
 }
 

@@ -26,7 +26,7 @@ spec fn ink_so_far(breaker: Breaker) -> [Mark] {
 pub spec fn fits(word: [Piece], width: Int, inserts: Inserts) -> Bool {
   word.sum(piece => match piece {
     :text(text) => unicode.display_width(text)
-    :label(_) | :mark(_) => 0
+    :label(_) | :mark(_) | :index => 0
     :reference(name) => inserts.get(name)?.width else 0
   }) <= width
 }
@@ -166,6 +166,7 @@ fn Line.add(edit self, piece: Piece, inserts: Inserts) {
     :text(text) => @add_text(text, unicode.display_width(text))
     :label(name) => @items.push(:label(name))
     :mark(mark) => @items.push(:mark(mark))
+    :index => @items.push(:index)
     :reference(name) => {
       insert = insert_for(name, inserts)
       @items.push(:reference(Reference { label: name, folio: insert.folio }))
@@ -184,7 +185,7 @@ fn Line.add_text(edit self, text: Str, width: Int) {
 fn width_of(piece: Piece, inserts: Inserts) -> Int {
   match piece {
     :text(text) => unicode.display_width(text)
-    :label(_) | :mark(_) => 0
+    :label(_) | :mark(_) | :index => 0
     :reference(name) => insert_for(name, inserts).width
   }
 }

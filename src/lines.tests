@@ -8,7 +8,8 @@ fn broken(source: Str, reserved: Int = 2) -> List<Text> {
 
 fn show(item: Item) -> Text {
   match item {
-    :text(text) | :underline(text) => text
+    :text(text) | :entry(text) | :underline(text) => text
+    :index => "<index>"
     :label(name) => "<{name}>"
     :mark(mark) => "<{mark.written}>"
     :reference(reference) => reference.text()

@@ -374,3 +374,91 @@ test "index reports a mistake in a mark with its chapter and line, and prints no
       == CommandResult { exit_code: 1, stderr: "chapters: {message}\n" }
   })
 }
+
+// Each page's lines and foot, without blank lines, and with a slash between them.
+fn published_pages() -> List<Text> {
+  published().split('\u{c}').map(page => {
+    page.lines().filter(line => not line.is_empty()).map(line => line.trim()).join("/")
+  })
+}
+
+test "the index is printed where it's asked for, and follows an edit" with scenarios {
+  with_book(() => {
+    write_file("bk/book.json", `{"width": 30, "lines": 4, "front": ["a"], "chapters": ["b", "c"]}`)
+    preface = "# Preface\n\nOn water.\n\nFirst, rain\{index:rain}.\n"
+    paragraphs = [
+      `# Rain {index:rain}`,
+      `It falls{index:rain} as drops.`,
+      `Some is {index:runoff} runoff.`,
+      `Some is hail.{index:rain!frozen}`,
+      `{index-from:flood plain}A flood rises,`,
+      "and spreads,",
+      "and stands,",
+      "and sinks,",
+      `and ends.{index-to: flood   plain }`,
+      `More rain.{index:rain}{index:flood plain}`,
+    ]
+    write_chapters([preface, paragraphs.join("\n\n"), "# Index\n\n\{index}\n"])
+    expect index_lines() == ["flood plain, 5-7", "rain, ii, 3, 7", "  frozen, 4", "runoff, 4"]
+    expect published_pages()[8..]
+      == ["Index/=====/flood plain, 5-7/9", "rain, ii, 3, 7/frozen, 4/runoff, 4/10"]
+    expect run_command("build bk").stdout
+      == "settled: 3 chapters on 10 pages, in bk/layout/book.txt\n"
+
+    write_file("bk/a", "{preface}\nThen rivers.\n\nLast, the \{index:sea} sea.\n")
+    expect index_lines()
+      == ["flood plain, 7-9", "rain, ii, 5, 9", "  frozen, 6", "runoff, 6", "sea, iii"]
+    expect published_pages()[11] == "rain, ii, 5, 9/frozen, 6/runoff, 6/sea, iii/12"
+  })
+}
+
+test "an index in the front matter lists the pages that it has pushed" with scenarios {
+  with_book(() => {
+    write_contents(`"front": ["a"], "chapters": ["b"]`)
+    paragraphs = [
+      `{index-from:air}{index:cloud}a`,
+      `b{index:dew}`,
+      `{index-from:brook}c`,
+      `d{index-to:air}`,
+      `e{index:cloud}`,
+      "f",
+      `g{index-to:brook}`,
+      "h",
+      `{index:cloud}{index:air}`,
+      `## End {label:end}`,
+      `i{index:fog}`,
+    ]
+    write_file("bk/a", "# Index\n\n\{index}\n\nSee page \{page:end}.\{index:see}\n")
+    write_file("bk/b", paragraphs.join("\n\n"))
+    expect index_lines()
+      == ["air, 5-6, 9", "brook, 6-8", "cloud, 5, 7, 9", "dew, 5", "fog, 9", "see, iii"]
+    expect published_pages()[2] == "see, iii/See page 9./iii"
+  })
+}
+
+test "an index with no marks says so" with scenarios {
+  with_book(() => {
+    write_file("bk/book.json", `{"chapters": ["a"]}`)
+    write_file("bk/a", "# Index\n\n\{index}\n")
+    expect index_lines() == ["(no entries)"]
+    expect published_pages() == ["Index/=====/(no entries)/1", "2"]
+  })
+}
+
+test "an edit that changes no entry doesn't lay the index out again" with scenarios {
+  with_book(() => {
+    write_contents(`"front": ["a", "b"], "chapters": ["c"]`)
+    write_chapters([`{index}`, "{filler(4)}a\{index:x} b\{index:y}", "End"])
+    _ = work()
+
+    // Until its reference is known, this chapter is a line shorter, and has its marks on page iii.
+    write_file("bk/b", "{filler(3)}abcdefghijklmnopq \{page:z}\{index:y}\{index: x}.\{label:z}")
+    expect work()[..4] == [
+      "laid out b on 2 pages (its text changed)",
+      `laid out b on 2 pages ({label:z} moved)`,
+      `laid out b on 2 pages ({label:z} moved)`,
+      "published the book",
+    ]
+    expect published_pages()[0] == "x, iv/y, iv/i"
+  })
+}

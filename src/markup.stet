@@ -4,12 +4,13 @@ import unicode
 import ./ink { Mark }
 import ./terms { IndexMark, Kind, Term }
 
-pub type Piece = text(Str) | label(Str) | reference(Str) | mark(IndexMark)
+pub type Piece = text(Str) | label(Str) | reference(Str) | mark(IndexMark) | index
 
 // Pieces with no space between them, which stay on one line if they can.
 pub type Word = List<Piece>
 
-pub type Style = title | heading | paragraph
+// The index's block has one word, which is `:index` and whatever goes with its first or last word.
+pub type Style = title | heading | paragraph | index
 pub data Block { style: Style, words: List<Word> }
 
 pub table Mistake   | message: LogLine {
@@ -25,6 +26,7 @@ pub table Mistake   | message: LogLine {
   span_not_open     | "this \{index-to:TERM} has no open \{index-from:TERM}"
   span_already_open | "this \{index-from:TERM} is already open"
   span_never_closed | "this \{index-from:TERM} has no \{index-to:TERM} in its chapter"
+  index_not_alone   | "\{index} has to be on a line of its own"
 }
 
 pub data SyntaxError { line_number: Int, mistake: Mistake }
@@ -106,9 +108,18 @@ fn Parser.add_line(edit self, bytes: [u8]) {
     @add_heading(:heading, heading)
   } else if line.is_blank() {
     @end_block(:paragraph)
+  } else if is_index_line(line) {
+    @end_block(:paragraph)
+    @words.push(replace(edit @loose, []) + [Piece.index])
+    @end_block(:index)
   } else {
     @add_words(line)
   }
+}
+
+fn is_index_line(line: Str) -> Bool {
+  (before, some(after)) = line.cut('{') else return false
+  before.is_blank() and after.strip_prefix("index}") is some(rest) and rest.is_blank()
 }
 
 fn Parser.add_heading(edit self, style: Style, line: Str) {
@@ -185,7 +196,7 @@ fn is_visible(piece: Piece) -> Bool {
   match piece {
     :text(text) => not text.chars.all(is_invisible)
     :label(_) | :mark(_) => false
-    :reference(_) => true
+    :reference(_) | :index => true
   }
 }
 
@@ -274,6 +285,7 @@ fn parse_mark(mark: Str) -> Piece {
     ink.spelled(ink.of_piece(result)) == "\{".bytes + mark.bytes + "}".bytes
   }
 
+  if mark == "index" { fail Mistake.index_not_alone }
   if mark.starts_with("index") { return :mark(parse_index_mark(mark)) }
   (kind, some(name)) = mark.cut(':') else fail Mistake.bad_mark
   if kind is not "label" | "page" { fail Mistake.bad_mark }

@@ -13,6 +13,7 @@ fn show(piece: Piece) -> Text {
     :label(name) => "<{name}>"
     :reference(name) => "[{name}]"
     :mark(mark) => "<{mark.kind.name}:{mark.term().main}/{mark.term().sub else ""}>"
+    :index => "INDEX"
   }
 }
 
@@ -79,6 +80,19 @@ test "spans may overlap, and may be opened again once they're closed" {
   expect outline(
     `{index-from:a}{index-from:a!b}x{index-to: a }{index-from:a}{index-to:a ! b}{index-to:a}`
   ) == ["paragraph: <from:a/><from:a/b>x<to:a/><from:a/><to:a/b><to:a/>"]
+}
+
+test "the index is a paragraph of its own, for labels and marks too" {
+  expect outline("a \{label:x}\n \{index}\u{a0}\r\n\{label:y}\nb")
+    == ["paragraph: a<x>", "index: INDEX", "paragraph: <y>b"]
+  expect outline("a\n\n\{label:x}\n\{index}\n\{index:y}")
+    == ["paragraph: a", "index: <x>INDEX<here:y/>"]
+  expect outline(`{{index}`) == [`paragraph: {index}`]
+}
+
+test "the index can't share its line" {
+  line = each(`a {index}`, `{index}.`, `# {index}`, `{label:x} {index}`, `{index} {index}`)
+  expect parse("a\n{line}") fails SyntaxError { line_number: 2, mistake: :index_not_alone }
 }
 
 test "a mistake in an index mark is reported with its line" {

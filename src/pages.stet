@@ -19,6 +19,8 @@ pub type Item =
   | label(Text)
   | reference(Reference)
   | mark(IndexMark)
+  | index        // An index begins here.
+  | entry(Text)  // One of its lines.
   | underline(Text)
   | line_end
 
@@ -35,8 +37,8 @@ pub fn Reference.text(self) -> Text { @folio?.text() else "?" }
 // What a reader sees of an item. A reference prints its folio just as that page's foot does.
 spec fn in_print(item: Item) -> [u8] {
   match item {
-    :text(text) | :underline(text) => text.bytes
-    :label(_) | :mark(_) => []
+    :text(text) | :entry(text) | :underline(text) => text.bytes
+    :label(_) | :mark(_) | :index => []
     :reference(reference) => if reference.folio is some(folio) {
       folio.text().bytes
     } else {
@@ -54,8 +56,8 @@ pub fn Page.text(self, width: Columns) -> Text {
   var printed = ""
   for item in @items {
     match item {
-      :text(text) | :underline(text) => printed.add(text)
-      :label(_) | :mark(_) => {}
+      :text(text) | :entry(text) | :underline(text) => printed.add(text)
+      :label(_) | :mark(_) | :index => {}
       :reference(reference) => printed.add(reference.text())
       :line_end => printed.add("\n")
     }

@@ -3,6 +3,7 @@ import codec
 import json { Json }
 import sha256
 import ./folios { Folio }
+import ./indexing { Entry }
 import ./pages { Format }
 import ./slots { Slot }
 import ./terms { IndexMark }
@@ -25,6 +26,7 @@ pub data Report {
   format: Format,
   first_page: Int,
   assumptions: List<Assumption>,
+  entries: List<Entry>? = none,  // This is none if the chapter has no index.
   // What it found.
   page_count: PageCount,
   places: List<Place>,

@@ -2,10 +2,11 @@
 import ./folios { Folio }
 import ./ink { Mark }
 import ./lines { Inserts, Line }
+import ./listing { IndexLine }
 import ./markup { Block, Piece, Style, Word }
 import ./pages { Columns, Format, Item, Page, Rows }
 
-// A heading's rows are kept with the next, so that it isn't left at the foot of a page.
+// A heading's or bare term's rows are kept with the next, so that it isn't left at a page's foot.
 data Row { items: List<Item>, keeps_with_next: Bool }
 
 fn Row.is_gap(self) -> Bool { @items.is_empty() }
@@ -31,8 +32,15 @@ spec fn has_rows(groups: [List<Row>], rows: [Row]) -> Bool {
 }
 
 // A chapter takes whole sheets, so that the next one starts on the right too. If its text ends on a
-// right-hand page, the back of that is blank.
-pub fn set_pages(blocks: [Block], format: Format, first_page: Int, inserts: Inserts) -> List<Page> {
+// right-hand page, the back of that is blank. `indexes` has the lines for each of its indexes, in
+// turn.
+pub fn set_pages(
+  blocks: [Block],
+  format: Format,
+  first_page: Int,
+  inserts: Inserts,
+  indexes: [List<IndexLine>] = [],
+) -> List<Page> {
   claim result.size > 0 and result.size % 2 == 0
   claim every offset, page in result {
     page.folio.number == first_page + offset and page.folio.numerals == format.numerals
@@ -52,7 +60,7 @@ pub fn set_pages(blocks: [Block], format: Format, first_page: Int, inserts: Inse
 
   claim every page in result { lines.prints_inserts(page.items, inserts) }
 
-  var bodies = break_into_pages(rows_of(blocks, format.width, inserts), format.lines)
+  var bodies = break_into_pages(rows_of(blocks, format.width, inserts, indexes), format.lines)
   if bodies.size % 2 == 1 { bodies.push([]) }
 
   prove every block in blocks {
@@ -81,7 +89,12 @@ pub fn set_pages(blocks: [Block], format: Format, first_page: Int, inserts: Inse
   numbered
 }
 
-fn rows_of(blocks: [Block], width: Columns, inserts: Inserts) -> List<Row> {
+fn rows_of(
+  blocks: [Block],
+  width: Columns,
+  inserts: Inserts,
+  indexes: [List<IndexLine>],
+) -> List<Row> {
   claim ink_of_rows(result) == ink.of_blocks(blocks)
   claim every block in blocks {
     every word in block.words {
@@ -91,7 +104,7 @@ fn rows_of(blocks: [Block], width: Columns, inserts: Inserts) -> List<Row> {
 
   claim every row in result { lines.prints_inserts(row.items, inserts) }
 
-  var rows = List<Row>()
+  var rows = List<Row>(), index_count = 0
   for i, block in blocks {
     invariant ink_of_rows(rows) == ink.of_blocks(blocks[..i])
     invariant every done in blocks[..i] {
@@ -105,6 +118,12 @@ fn rows_of(blocks: [Block], width: Columns, inserts: Inserts) -> List<Row> {
     }
 
     broken = lines.break_into_lines(block.words, width, inserts)
+    if block.style is :index {
+      rows.append(index_rows(broken.flat_map(line => line.items), indexes[index_count]))
+      index_count += 1
+      continue
+    }
+
     rule = underline(block.style, broken)
     spec (earlier, all_lines) = (rows, broken)
     for j, line in take broken {
@@ -123,11 +142,25 @@ fn rows_of(blocks: [Block], width: Columns, inserts: Inserts) -> List<Row> {
   rows
 }
 
+// The items before `:index` go with the index's first word, and those after it with its last.
+fn index_rows(items: [Item], listed: [IndexLine]) -> List<Row> {
+  split = 1 + (items.find(:index) else panic("the index's block has the index"))
+  var rows = List<Row>()
+  for i, line in listed {
+    var row = if i == 0 { copy items[..split] } else { List<Item>() }
+    row.push(:entry(line.text))
+    if i == listed.size - 1 { row.extend(items[split..]) }
+    rows.push(Row { items: row, keeps_with_next: line.keeps_with_next })
+  }
+
+  rows
+}
+
 fn underline(style: Style, heading: [Line]) -> Text? {
   stroke = match style {
     :title => "="
     :heading => "-"
-    :paragraph => return none
+    :paragraph | :index => return none
   }
 
   stroke.repeat(try heading.map(line => line.width).max())
@@ -154,11 +187,10 @@ fn break_into_pages(take rows: List<Row>, height: Rows) -> List<List<Row>> {
   full
 }
 
-// Returns how many lines a page must have left, for this row to go on it. A heading needs room for
-// all that it's kept with, or if no page has that much, for its own rows.
+// Returns how many lines a page must have left, for this row to go on it. A heading or bare term
+// needs room for all that it's kept with, or if no page has that much, for its own rows.
 fn room_needed(rows: [Row], index: Size, height: Rows) -> Int {
-  starts_block = index == 0 or rows[index - 1].is_gap()
-  if not starts_block { return 1 }
+  if index > 0 and rows[index - 1].keeps_with_next and not rows[index - 1].is_gap() { return 1 }
 
   ahead = rows[index..].first_items(height + 1)
   kept = (ahead.find_where(row => not row.keeps_with_next) else ahead.size - 1) + 1

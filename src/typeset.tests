@@ -208,7 +208,7 @@ test "every label is set once, on the same line as the character that it goes wi
         expect name == "{line_of_label.size}"
         line_of_label.push(line)
       }
-      :underline(_) | :mark(_) => {}
+      :underline(_) | :mark(_) | :index | :entry(_) => {}
       :line_end => line += 1
     }
   }
@@ -228,4 +228,38 @@ test "a mark is set just as a label would be, whatever spaces its term holds" (s
   })
 
   expect marked == pages_of(text)
+}
+
+// Shows each page's rows, with labels in <>. A line of the index that ends in ':' is a bare term's.
+fn with_index(source: Str, listed: [Str], height: Rows = 4) -> List<Text> {
+  index = listed.map(text => IndexLine { text, keeps_with_next: text.ends_with(":") })
+  format = Format { width: 20, lines: height, numerals: :arabic }
+  set_pages(markup.parse(source), format, 1, Map(), [index]).map(page => {
+    page.items
+      .map(item => match item {
+        :text(text) | :entry(text) | :underline(text) => text
+        :label(name) => "<{name}>"
+        :line_end => "/"
+        :reference(_) | :mark(_) | :index => ""
+      })
+      .join("")
+  })
+}
+
+test "the index is spaced as a paragraph, and a heading stays with its first line" {
+  expect with_index("a\n\{index}\nb", ["x", "y", "z"]) == ["a//x/y/", "z//b//"]
+  expect with_index("a\n# H\n\{index}", ["x", "y"], height: 5) == ["a/////", "H/=//x/y/"]
+}
+
+test "labels go with the index's first and last words" {
+  expect with_index("a\n\n\{label:b}\n\{index}\n\{label:c}", ["x", "y", "z"])
+    == ["a//<b>x/y/", "z<c>////"]
+}
+
+test "a bare term stays with its first subterm, or else is kept whole" {
+  expect with_index(`{index}`, ["a", "b", "c:", "x", "y"]) == ["a/b/c:/x/", "y////"]
+  expect with_index(`{index}`, ["a", "b", "c:", "d:", "x"]) == ["a/b///", "c:/d:/x//"]
+  expect with_index(`{index}`, ["a", "b:", "c:", "d:", "e:", "x"])[..3]
+    == ["a////", "b:/c:/d:/e:/", "x////"]
+  expect with_index("a\n# H\n\{index}", ["b:", "x"], height: 6) == ["a//////", "H/=//b:/x//"]
 }

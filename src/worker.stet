@@ -185,6 +185,7 @@ fn describe(reason: Reason) -> Text {
     :reformatted => "its format changed"
     :moved => "its first page moved"
     :target_moved(label) => "\{label:{label}} moved"
+    :entries_changed => "the index's entries changed"
   }
 }
 
