@@ -7,7 +7,7 @@ import ./manuscript { BookError, Manuscript }
 import ./pages { Page }
 import ./reports { Report }
 
-pub data Agreement { view: Board, bound: Book }
+pub data Agreement { view: Board, bound: Book, index: List<Text> }
 
 pub fn board_of(written: Manuscript, posted: [Report?]) -> Board {
   require posted.size == written.sources.size
@@ -42,7 +42,7 @@ pub fn reach(written: Manuscript, take posted: List<Galley>) -> Agreement? {
   claim if fails { last labels.mistakes returned found and not found.is_empty() }
   claim before book.bind(_) { last labels.mistakes returned found and found.is_empty() }
 
-  // Galleys that are as `lay_out` made them never reach the panic below.
+  // Galleys that are as `lay_out` made them can always be bound.
   claim before book.bind(chapters) {
     if every galley in old posted { galleys.is_truthful(galley.report, galley.pages) } {
       book.can_be_bound(chapters)
@@ -66,7 +66,8 @@ pub fn reach(written: Manuscript, take posted: List<Galley>) -> Agreement? {
 
   proof agreeing_galleys_can_be_bound(view, chapters)
   bound = book.bind(chapters) else panic("pages whose reports agree keep the book's rules")
-  Agreement { view, bound }
+  index = bound.checked_index(written.width) else panic("an index that isn't stale is true")
+  Agreement { view, bound, index }
 }
 
 // Each chapter's report is up to date, and tells the truth about its pages.

@@ -31,3 +31,12 @@ test "galleys make a book once they agree, and not before" {
 test "galleys that agree with each other don't make a book that has been edited" {
   expect reach(manuscript_of([`Cf. {page:x}`, linked[1]]), after_rounds(2, linked)) is none
 }
+
+test "galleys don't make a book while its index is stale" {
+  texts: List<Text> = [`Here{index:rain}`, `{index}`]
+  posted = after_rounds(2, texts)
+  expect reach(manuscript_of(texts), posted)?.index is some(["rain, 1"])
+
+  edited: List<Text> = [`Here{index:snow}`, `{index}`]
+  expect reach(manuscript_of(edited), [after_rounds(2, edited)[0], posted[1]]) is none
+}

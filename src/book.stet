@@ -126,9 +126,25 @@ fn find_labels(set: [Page]) -> Map<Text, Folio> {
   found
 }
 
-// The index's lines, for the marks that are on these very pages.
-pub fn Book.index(self, width: Columns) -> List<Text> {
-  listing.lines_of(indexing.entries_of(indexing.marks_on(@pages)), width).map(line => line.text)
+// Returns the index's lines, for the marks that are on these very pages. Returns none if the pages
+// have an index that says anything else.
+pub fn Book.checked_index(self, width: Columns) -> List<Text>? {
+  entries = indexing.entries_of(indexing.marks_on(@pages))
+  listed = listing.lines_of(entries, width).map(line => line.text)
+  if indexes_on(@pages).all(printed => printed == listed) { listed } else { none }
+}
+
+// Returns the lines of each index.
+fn indexes_on(set: [Page]) -> List<List<Text>> {
+  var found = List<List<Text>>()
+  for page in set {
+    for item in page.items {
+      if item is :index { found.push([]) }
+      if item is :entry(text) { found[found.size - 1].push(text) }
+    }
+  }
+
+  found
 }
 
 // A form feed separates the pages, as printers and pagers expect.

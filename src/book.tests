@@ -1,4 +1,5 @@
 import ./pages { Item, Reference }
+import ./terms { IndexMark }
 
 fn arabic(number: Int) -> Folio { Folio { number, numerals: :arabic } }
 fn page(number: Int, items: [Item] = []) -> Page { Page { folio: arabic(number), items } }
@@ -31,4 +32,20 @@ test "a gap, an overlap or a chapter that opens on the left is refused" {
   expect bind([[page(3), page(4)]]) is none
   expect bind([[page(1)], [page(2)]]) is none
   expect bind([[page(1), page(2)], []]) is none
+}
+
+// The book has a mark on page 2, a true index before it, and these items after it.
+fn index_checked_with(items: [Item]) -> List<Text>? {
+  marked = page(2, [:mark(IndexMark { kind: :here, written: "rain" })])
+  bound = bind([[page(1, [:index, :entry("rain, 2")]), marked, page(3, items), page(4)]])
+  (bound else panic("it has no references")).checked_index(20)
+}
+
+test "each index has to have just the lines that the marks on the pages call for" {
+  expect index_checked_with([]) is some(["rain, 2"])
+  expect index_checked_with([:index, :entry("rain, 2")]) is some(["rain, 2"])
+  expect index_checked_with([:index, :entry("rain, 3")]) is none
+  expect index_checked_with([:index]) is none
+  expect index_checked_with([:entry("snow, 1")]) is none
+  expect index_checked_with([:mark(IndexMark { kind: :here, written: "rain" })]) is none
 }

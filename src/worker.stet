@@ -163,7 +163,7 @@ fn Worker.confirm(self) -> Settled? {
     posted.push(try @exchange.read_galley(standstill, source.name))
   }
 
-  Agreement { view, bound } = try agreement.reach(written, posted)
+  Agreement { view, bound, index } = try agreement.reach(written, posted)
   if @exchange.publish(standstill, bound, written.width) { @log("published the book") }
 
   // The gate doesn't hold back the author's editor, so look for an edit that came meanwhile.
@@ -174,7 +174,7 @@ fn Worker.confirm(self) -> Settled? {
     chapter_count: written.sources.size,
     page_count: bound.pages.size,
     notes: labels.reservations(view),
-    index: bound.index(written.width),
+    index,
   }
 }
 
