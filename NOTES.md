@@ -68,7 +68,7 @@ None.
 - An edit that changes the entries updates the index in the same run. One that changes no entry is no
   reason to lay the index out again.
 - If the index's length keeps flipping, it keeps its greatest length, with blank lines after the last
-  entry, and the run says so. Narrowings are counted as for a reference. The length includes any lines
-  that are left empty at the foot of a page, to keep a bare term with its subterm.
+  entry, and the run says so. That's the third time that it shrinks after growing, counted afresh after
+  any edit. The length includes any lines that a bare term leaves empty at the foot of a page.
 - `index` prints the same lines that `{index}` does, without page feet or reserved room, even if no
   chapter has `{index}`. What `work` would print goes to standard error.

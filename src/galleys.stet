@@ -4,10 +4,11 @@ import ./board { Board }
 import ./indexing { Entry }
 import ./ink
 import ./lines { Insert }
-import ./listing { IndexLine }
+import ./listing
 import ./markup { Block }
 import ./pages { Page, Reference, has_label }
 import ./reports { Assumption, Digest, MarkPlace, Place, Report }
+import ./rooms { Fitting, Room }
 import ./slots { Slot }
 import ./typeset
 
@@ -157,20 +158,21 @@ pub fn lay_out(view: Board, index: Size, source: [u8], edition: Digest) -> Galle
     inserts[label] = Insert { folio: reference.folio, width: slot.width }
   }
 
-  var entries: List<Entry>? = none, indexes = List<List<IndexLine>>()
-  index_count = blocks.count(block => block.style is :index)
-  if index_count > 0 {
+  var entries: List<Entry>? = none, fitting = Fitting {}
+  if blocks.any(block => block.style is :index) {
     entries = view.entries
-    indexes = List.filled(index_count, listing.lines_of(view.entries, chapter.format.width))
+    listed = listing.lines_of(view.entries, chapter.format.width)
+    fitting = rooms.fit(blocks, chapter.format, inserts, listed, rooms_in(chapter.report, edition))
   }
 
-  set = typeset.set_pages(blocks, chapter.format, first_page, inserts, indexes)
+  set = typeset.set_pages(blocks, chapter.format, first_page, inserts, fitting.indexes)
   report = Report {
     source: reports.digest(source),
     format: chapter.format,
     first_page,
     assumptions,
     entries,
+    index_rooms: fitting.rooms,
     page_count: set.size,
     places: places_in(set),
     marks: marks_in(set),
@@ -192,6 +194,10 @@ fn slots_in(report: Report?, edition: Digest) -> Map<Text, Slot> {
   earlier = report else return Map()
   if earlier.edition != edition { return Map() }
   Map.of(earlier.assumptions, assumed => (assumed.label, assumed.slot))
+}
+
+fn rooms_in(report: Report?, edition: Digest) -> List<Room> {
+  if report is some(last) and last.edition == edition { last.index_rooms } else { [] }
 }
 
 fn targets_of(blocks: [Block]) -> Set<Text> {

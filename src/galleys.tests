@@ -1,7 +1,7 @@
 import ./board { Chapter }
 import ./folios { Numerals }
 import ./pages { Format }
-import ./samples { filler, flipping_text }
+import ./samples { filler, flipping_index, flipping_text }
 
 fn board_for(source: Str, numerals: Numerals, report: Report?) -> Board {
   format = Format { width: 20, lines: 4, numerals }
@@ -70,4 +70,12 @@ test "a report from before there were index marks still reads" {
     + `"format":{"width":20,"lines":4,"numerals":"arabic"},"first_page":1,"assumptions":[],`
     + "\"page_count\":2,\"places\":[],\"edition\":\"first\"}\n[]\n"
   expect decode_report("galley-5 {reports.digest(body)}\n{body}") == report
+}
+
+test "an index's reserved room is given back after an edit" {
+  settled = attempts(flipping_index(), :roman).last()?.report
+  expect settled is some(report) and report.index_rooms[0].length == 2
+
+  view = board_for(flipping_index(), :roman, settled)
+  expect lay_out(view, 0, flipping_index(), "second").report.index_rooms[0].length == 1
 }

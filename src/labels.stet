@@ -1,4 +1,4 @@
-// What the author should be told about labels, once the chapters' reports agree.
+// What the author should be told about labels and reserved room, once the chapters' reports agree.
 import ./board { Board, Chapter }
 import ./pages { Reference }
 import ./reports { Place }
@@ -75,7 +75,7 @@ pub fn mistakes(view: Board) -> List<Text> {
   messages
 }
 
-// Returns a message for each reference that has more room than it fills.
+// Returns a message for each reference or index that has more room than it fills.
 pub fn reservations(view: Board) -> List<Text> {
   var messages = List<Text>()
   for chapter in view.chapters {
@@ -85,6 +85,14 @@ pub fn reservations(view: Board) -> List<Text> {
       if assumed.slot.width > printed.size {
         messages.push(
           "{chapter.name}: \{page:{assumed.label}} kept flipping, so {assumed.slot.width} columns are reserved for {printed}"
+        )
+      }
+    }
+
+    for room in report.index_rooms {
+      if room.length > room.used {
+        messages.push(
+          "{chapter.name}: \{index} kept flipping, so {room.length} lines are reserved for {room.used}"
         )
       }
     }

@@ -10,6 +10,9 @@ const further_indent = 4
 // A bare term's lines are kept with its first subterm.
 pub data IndexLine { text: Text, keeps_with_next: Bool = false }
 
+// A blank line only takes up room that's reserved.
+pub fn IndexLine.is_spare(self) -> Bool { @text.is_empty() }
+
 // The parts of a word, between which it may be cut if no line has room for all of it.
 type Parts = List<Text>
 

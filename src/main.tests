@@ -6,7 +6,7 @@ import server/scenarios {
 }
 import ./proofreader { citation, proofread, target }
 import ./reports
-import ./samples { filler, flipping_text }
+import ./samples { filler, flipping_index, flipping_text }
 
 const book_file = "bk/layout/book.txt"
 
@@ -460,5 +460,20 @@ test "an edit that changes no entry doesn't lay the index out again" with scenar
       "published the book",
     ]
     expect published_pages()[0] == "x, iv/y, iv/i"
+  })
+}
+
+test "an index that keeps flipping keeps its greatest length, whoever lays it out" with scenarios {
+  with_book(() => {
+    write_contents(`"front": ["a"], "chapters": ["b"]`)
+    write_file("bk/a", flipping_index())
+    runs = simulate(only: [], () => run_workers(2))
+    note = `a: {index} kept flipping, so 2 lines are reserved for 1`
+    expect runs.all(ran => ran.exit_code == 0 and ran.stdout.contains(note))
+    expect published().starts_with("sedimentologist, ix\n\n\n---")
+    expect published_pages()[8] == "TARGET/ix"
+
+    ran = run_command("index bk")
+    expect ran.stdout == "sedimentologist, ix\n" and ran.stderr.starts_with(note)
   })
 }

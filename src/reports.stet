@@ -5,6 +5,7 @@ import sha256
 import ./folios { Folio }
 import ./indexing { Entry }
 import ./pages { Format }
+import ./rooms { Room }
 import ./slots { Slot }
 import ./terms { IndexMark }
 
@@ -27,11 +28,12 @@ pub data Report {
   first_page: Int,
   assumptions: List<Assumption>,
   entries: List<Entry>? = none,  // This is none if the chapter has no index.
+  index_rooms: List<Room> = [],
   // What it found.
   page_count: PageCount,
   places: List<Place>,
   marks: List<MarkPlace> = [],
-  // The version of the whole book in which its slots' narrowings were counted.
+  // The version of the whole book in which its slots' narrowings and its rooms' flips were counted.
   edition: Digest,
 }
 

@@ -8,3 +8,9 @@ pub fn filler(line_count: Int) -> Text { "{"-".repeat(20)}\n".repeat(line_count)
 pub fn flipping_text() -> Text {
   "See what is on p. \{page:x}\n{filler(30)}TARGET\{label:x}\n"
 }
+
+// This term's entry takes two lines with "viii", and one with "ix".
+pub const flipping_mark = `{index:sedimentologist}`
+
+// Like `flipping_text`, but it's the index that pushes the mark.
+pub fn flipping_index() -> Text { "\{index}\n{filler(29)}TARGET{flipping_mark}\n" }

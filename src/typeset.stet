@@ -145,11 +145,12 @@ fn rows_of(
 // The items before `:index` go with the index's first word, and those after it with its last.
 fn index_rows(items: [Item], listed: [IndexLine]) -> List<Row> {
   split = 1 + (items.find(:index) else panic("the index's block has the index"))
+  last = listed.find_last_where(line => not line.is_spare()) else panic("an index has a word")
   var rows = List<Row>()
   for i, line in listed {
     var row = if i == 0 { copy items[..split] } else { List<Item>() }
     row.push(:entry(line.text))
-    if i == listed.size - 1 { row.extend(items[split..]) }
+    if i == last { row.extend(items[split..]) }
     rows.push(Row { items: row, keeps_with_next: line.keeps_with_next })
   }
 

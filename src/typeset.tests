@@ -263,3 +263,7 @@ test "a bare term stays with its first subterm, or else is kept whole" {
     == ["a////", "b:/c:/d:/e:/", "x////"]
   expect with_index("a\n# H\n\{index}", ["b:", "x"], height: 6) == ["a//////", "H/=//b:/x//"]
 }
+
+test "a label after the index stays with its last word, above any reserved room" {
+  expect with_index("\{index}\n\{label:a}", ["w", "x", "y", "z", ""]) == ["w/x/y/z<a>/", "////"]
+}
