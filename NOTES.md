@@ -1,7 +1,11 @@
 # Notes
 
 ## Open questions
-None.
+- **Where should reserved room go if a mark is on the index's own last word?** That's a mark below
+  `{index}` at the very end of a chapter. It can flip between two pages even with blank lines after the
+  last entry, so then they go above the last line instead, and rules 8 and 9 hold. If that's the
+  index's only line and a mark is just above `{index}` too, that mark and any label beside it stay on
+  the first blank line. Marks in those places could be refused instead.
 
 ## Rules that must always hold
 1. Every page reference in the published book names the page where its target really falls.

@@ -134,13 +134,13 @@ pub fn Book.checked_index(self, width: Columns) -> List<Text>? {
   if indexes_on(@pages).all(printed => printed == listed) { listed } else { none }
 }
 
-// Returns the lines of each index, without its reserved room.
+// Returns the lines of each index.
 fn indexes_on(set: [Page]) -> List<List<Text>> {
   var found = List<List<Text>>()
   for page in set {
     for item in page.items {
       if item is :index { found.push([]) }
-      if item is :entry(text) and not text.is_empty() { found[found.size - 1].push(text) }
+      if item is :entry(text) { found[found.size - 1].push(text) }
     }
   }
 

@@ -6,7 +6,7 @@ import server/scenarios {
 }
 import ./proofreader { citation, proofread, target }
 import ./reports
-import ./samples { filler, flipping_index, flipping_text }
+import ./samples { filler, flipping_index, flipping_mark, flipping_text }
 
 const book_file = "bk/layout/book.txt"
 
@@ -475,5 +475,37 @@ test "an index that keeps flipping keeps its greatest length, whoever lays it ou
 
     ran = run_command("index bk")
     expect ran.stdout == "sedimentologist, ix\n" and ran.stderr.starts_with(note)
+  })
+}
+
+test "a mark on the index's own last word can't flip for ever" with scenarios {
+  with_book(() => {
+    // With "viii" the last word is on page ix, and with "ix" it's back on page viii.
+    write_contents(`"front": ["a"], "chapters": ["b"]`)
+    write_file("bk/a", "{filler(30)}\n\{label:x}\n\{index}\n{flipping_mark}\{label:y}")
+    write_file("bk/b", `{page:x} {page:y}`)
+    expect index_lines() == ["sedimentologist, ix"]
+    expect published_pages()[8..11] == ["sedimentologist, ix/ix", "x", "ix ix/11"]
+  })
+}
+
+test "nor can marks on both ends of an index that has just one line" with scenarios {
+  with_book(() => {
+    // "vii-viii" and "vii, ix" take two lines, and "vii-ix" takes one.
+    mark = `{index:hydrological}`
+    write_contents(`"front": ["a"]`)
+    write_file("bk/a", "{filler(27)}a{mark}\n{filler(2)}\n{mark}\n\{index}\n{mark}")
+    expect index_lines() == ["hydrological, vii-ix"]
+  })
+}
+
+test "room is still reserved below a marked last word, if that settles the book" with scenarios {
+  with_book(() => {
+    // The index's third line adds a sheet, which moves the mark from page viii to page x.
+    write_contents(`"front": ["a", "b"]`)
+    write_file("bk/a", "{filler(5)}\n\{index}\n\{index:z}")
+    write_file("bk/b", "{filler(20)}TARGET{flipping_mark}")
+    expect index_lines() == ["sedimentologist, x", "z, ii"]
+    expect published_pages()[1].ends_with("/sedimentologist, x/z, ii/ii")
   })
 }

@@ -10,7 +10,12 @@ import ./pages { Format, Page }
 import ./typeset
 
 const flips_to_reserve = 3
-type Flips = Int where 0 <= it <= flips_to_reserve
+
+// A mark on the index's own last word moves with the entries, so room below them may not settle it.
+// If they go on flipping, the room goes above the last line, which holds that in one place.
+const flips_to_pin = 5
+
+type Flips = Int where 0 <= it <= flips_to_pin
 
 // The entries have `used` that many lines of its `length`. Both count any lines that a bare term
 // leaves empty at the foot of a page, since those push the later text too.
@@ -25,7 +30,7 @@ pub fn Room.fitted(self, used: Size) -> Room {
   claim may_follow(self, result)
 
   is_flip = used < @used and not @is_shrinking
-  flips = if is_flip and @flips < flips_to_reserve { @flips + 1 } else { @flips }
+  flips = if is_flip and @flips < flips_to_pin { @flips + 1 } else { @flips }
   Room {
     length: if flips >= flips_to_reserve { max(@length, used) } else { used },
     used,
@@ -53,14 +58,18 @@ pub fn fit(
   listed: [IndexLine],
   earlier: [Room],
 ) -> Fitting {
-  var indexes = List.filled(blocks.count(block => block.style is :index), copy listed)
+  index_blocks = blocks.filter(block => block.style is :index)
+  var indexes = List.filled(index_blocks.size, copy listed)
   var lengths = lengths_on(typeset.set_pages(blocks, format, 1, inserts, indexes))
   var rooms = List<Room>()
-  for i in 0..indexes.size {
+  for i, block in index_blocks {
     room = (earlier.get(i) else Room {}).fitted(lengths[i])
     rooms.push(room)
     if room.length > room.used {
-      indexes[i].grow_by(room.length - room.used, IndexLine { text: "" })
+      is_pinned = room.flips == flips_to_pin and ends_with_mark(block)
+      above = if is_pinned { listed.size - 1 } else { listed.size }
+      spare = List.filled(room.length - room.used, IndexLine { text: "" })
+      indexes[i] = listed[..above] + spare + listed[above..]
 
       // That moves any later index, whose pages may now end in other places.
       lengths = lengths_on(typeset.set_pages(blocks, format, 1, inserts, indexes))
@@ -68,6 +77,12 @@ pub fn fit(
   }
 
   Fitting { rooms, indexes }
+}
+
+fn ends_with_mark(block: Block) -> Bool {
+  block.words.any(word => {
+    word.find(:index) is some(at) and word[at..].any(piece => piece is :mark(_))
+  })
 }
 
 // Counts the lines from each index's first to its last.

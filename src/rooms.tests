@@ -47,7 +47,7 @@ test "where the text after an index falls depends on its room, and not on its en
   layouts = [first, second].map(shape => {
     fitting = fit(blocks, format, Map(), lines_of(first[..1]) + lines_of(shape), reserved)
     typeset.set_pages(blocks, format, 1, Map(), fitting.indexes)
-      .map(page => page.items.filter(item => item is not :entry(_)))
+      .map(page => page.items.filter(item => item is not :entry(_) | :text("")))
   })
 
   expect layouts[0] == layouts[1]

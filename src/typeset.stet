@@ -145,11 +145,15 @@ fn rows_of(
 // The items before `:index` go with the index's first word, and those after it with its last.
 fn index_rows(items: [Item], listed: [IndexLine]) -> List<Row> {
   split = 1 + (items.find(:index) else panic("the index's block has the index"))
+  word = listed.find_where(line => not line.is_spare()) else panic("an index has a word")
   last = listed.find_last_where(line => not line.is_spare()) else panic("an index has a word")
+
+  // Room that's reserved above an index's only line mustn't move a mark, or it could flip for ever.
+  first = if items[..split].any(item => item is :mark(_)) { 0 } else { word }
   var rows = List<Row>()
   for i, line in listed {
-    var row = if i == 0 { copy items[..split] } else { List<Item>() }
-    row.push(:entry(line.text))
+    var row = if i == first { copy items[..split] } else { List<Item>() }
+    row.push(if line.is_spare() { :text("") } else { :entry(line.text) })
     if i == last { row.extend(items[split..]) }
     rows.push(Row { items: row, keeps_with_next: line.keeps_with_next })
   }
