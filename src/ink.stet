@@ -39,15 +39,19 @@ pub spec fn of_item(item: Item) -> [Mark] {
 pub spec fn of_items(items: [Item]) -> [Mark] { items.flat_map(item => of_item(item)) }
 pub spec fn of_pages(set: [Page]) -> [Mark] { set.flat_map(page => of_items(page.items)) }
 
-// The marks as an author writes them.
-pub spec fn spelled(marks: [Mark]) -> [u8] {
-  marks.flat_map(mark => match mark {
+// The marks as an author writes them, without the spaces in index terms.
+pub spec fn spelled(marks: [Mark]) -> [u8] { marks.flat_map(mark => spaceless(written(mark))) }
+
+pub spec fn spaceless(text: [u8]) -> [u8] { text.filter(byte => byte != ' ') }
+
+spec fn written(mark: Mark) -> [u8] {
+  match mark {
     :byte(byte) => if byte == '{' { [byte, byte] } else { [byte] }
     :label(name) => "\{label:".bytes + name.bytes + "}".bytes
     :reference(name) => "\{page:".bytes + name.bytes + "}".bytes
     :index_mark(it) => "\{".bytes + it.kind.keyword.bytes + ":".bytes + it.written.bytes + "}".bytes
     :index => "\{index}".bytes
-  })
+  }
 }
 
 // `run` is somewhere in `marks`, in one piece.

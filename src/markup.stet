@@ -1,7 +1,7 @@
 // Reads a chapter's plain text into headings and paragraphs, with their labels, references and
 // index marks.
 import unicode
-import ./ink { Mark }
+import ./ink { Mark, spaceless }
 import ./terms { IndexMark, Kind, Term }
 
 pub type Piece = text(Str) | label(Str) | reference(Str) | mark(IndexMark) | index
@@ -50,21 +50,29 @@ pub spec fn wording(source: [u8]) -> [u8] {
 spec fn wording_of_line(line: [u8]) -> [u8] {
   if line.starts_with("# ") { return unspaced(line[2..]) }
   if line.starts_with("## ") { return unspaced(line[3..]) }
-  if every char in utf8_chars(line) { is_blank_char(char) } { [] } else { unspaced(line) }
+  if is_all_blank(line) { return [] }
+  if line.utf8() is some(text) and is_index_line(text) { "\{index}".bytes } else { unspaced(line) }
 }
 
-spec fn unspaced(line: [u8]) -> [u8] { line.word_list().flat_map(word => wording_of_word(word)) }
+spec fn is_all_blank(text: [u8]) -> Bool {
+  every char in utf8_chars(text) { is_blank_char(char) }
+}
+
+spec fn unspaced(line: [u8]) -> [u8] {
+  if line.utf8() is some(text) and split_words(text) returns words {
+    return words.flat_map(word => wording_of_word(word))
+  }
+
+  line
+}
 
 // Unicode's other spaces are only spacing too, unless they're part of a word that can be seen.
 spec fn wording_of_word(word: [u8]) -> [u8] {
-  if not word.has(' ')
-      and word.utf8() is some(text)
-      and parse_word(text) returns pieces
-      and not pieces.any(is_visible) {
+  if word.utf8() is some(text) and parse_word(text) returns pieces and not pieces.any(is_visible) {
     return spelling(pieces.filter(piece => not is_spacing(piece)))
   }
 
-  word
+  spaceless(word)
 }
 
 spec fn ink_so_far(parser: Parser) -> [Mark] {
@@ -109,17 +117,32 @@ fn Parser.add_line(edit self, bytes: [u8]) {
   } else if line.is_blank() {
     @end_block(:paragraph)
   } else if is_index_line(line) {
-    @end_block(:paragraph)
-    @words.push(replace(edit @loose, []) + [Piece.index])
-    @end_block(:index)
+    @add_index()
   } else {
     @add_words(line)
   }
 }
 
 fn is_index_line(line: Str) -> Bool {
+  // `wording` lets the rest of such a line go, so it must never hold more than spaces.
+  claim if result {
+    line.bytes.find('{') is some(at)
+      and is_all_blank(line.bytes[..at])
+      and line.bytes[at + 1..].strip_prefix("index}") is some(tail)
+      and is_all_blank(tail)
+  }
+
   (before, some(after)) = line.cut('{') else return false
   before.is_blank() and after.strip_prefix("index}") is some(rest) and rest.is_blank()
+}
+
+fn Parser.add_index(edit self) {
+  claim read_so_far(self) == read_so_far(old self) + "\{index}".bytes
+
+  @end_block(:paragraph)
+  @words.push(replace(edit @loose, []) + [Piece.index])
+  @end_block(:index)
+  prove ink_so_far(self) == ink_so_far(old self) + [Mark.index]
 }
 
 fn Parser.add_heading(edit self, style: Style, line: Str) {
@@ -135,7 +158,11 @@ fn Parser.add_words(edit self, line: Str) {
   from line
   claim if succeeds { read_so_far(self) == read_so_far(old self) + unspaced(line) }
 
-  for text in split_words(line) {
+  texts = split_words(line)
+  for i, text in texts {
+    invariant read_so_far(self)
+      == read_so_far(old self) + texts[..i].flat_map(done => wording_of_word(done))
+
     var word = parse_word(text)
     track_spans(edit @open_spans, word, @line_number)
     is_seen = word.any(is_visible)
@@ -152,8 +179,14 @@ fn Parser.add_words(edit self, line: Str) {
 
 // Splits a line at its spaces, apart from those in an index mark.
 fn split_words(line: Str) -> List<Str> {
+  // `wording` is made of these words, so they must have all of the line but its spaces.
+  claim result.flat_map(word => solid(word)) == solid(line)
+
   var words = List<Str>(), rest = line.trim_start()
   while not rest.is_empty() {
+    invariant words.flat_map(word => solid(word)) + solid(rest) == solid(line)
+    decreases rest.size
+
     size = first_word_size(rest)
     words.push(rest[..size])
     rest = rest[size..].trim_start()
@@ -162,7 +195,12 @@ fn split_words(line: Str) -> List<Str> {
   words
 }
 
+spec fn solid(text: [u8]) -> [u8] { text.filter(byte => not byte.is_space()) }
+
 fn first_word_size(text: [u8]) -> Size {
+  claim result <= text.size
+  claim if text.first() is some(byte) and not byte.is_space() { result > 0 }
+
   var at = 0
   while at < text.size and not text[at].is_space() {
     if text[at] != '{' {
@@ -239,7 +277,7 @@ fn Parser.finish(take self) -> List<Block> {
 }
 
 fn parse_word(text: Str) -> Word {
-  claim if succeeds { spelling(result) == text.bytes }
+  claim if succeeds { spelling(result) == spaceless(text) }
 
   for char in text.chars {
     if char is '\t' | '\r' | '\u{c}' { continue }  // These are spaces, in an index mark.
@@ -248,18 +286,18 @@ fn parse_word(text: Str) -> Word {
 
   var pieces = List<Piece>(), rest = text
   loop {
-    invariant spelling(pieces) + rest.bytes == text.bytes
+    invariant spelling(pieces) + spaceless(rest) == spaceless(text)
 
     (plain, after_brace) = rest.cut('{')
     proof is_spelled_as_it_is(plain)
     if not plain.is_empty() { pieces.push(:text(plain)) }
-    prove spelling(pieces) + rest.bytes[plain.size..] == text.bytes
+    prove spelling(pieces) + spaceless(rest.bytes[plain.size..]) == spaceless(text)
     marked = after_brace else return pieces
-    prove spelling(pieces) + "\{".bytes + marked.bytes == text.bytes
+    prove spelling(pieces) + "\{".bytes + spaceless(marked) == spaceless(text)
     if marked.strip_prefix("\{") is some(after) {
       pieces.push(:text("\{"))
       prove ink.spelled(ink.of_text("\{")) == "\{\{".bytes
-      prove spelling(pieces) + after.bytes == text.bytes
+      prove spelling(pieces) + spaceless(after) == spaceless(text)
       rest = after
     } else {
       (mark, some(after)) = marked.cut('}') else {
@@ -268,7 +306,7 @@ fn parse_word(text: Str) -> Word {
 
       prove marked.bytes == mark.bytes + "}".bytes + after.bytes
       pieces.push(parse_mark(mark))
-      prove spelling(pieces) + after.bytes == text.bytes
+      prove spelling(pieces) + spaceless(after) == spaceless(text)
       rest = after
     }
   }
@@ -277,12 +315,12 @@ fn parse_word(text: Str) -> Word {
 spec fn spelling(word: [Piece]) -> [u8] { ink.spelled(ink.of_word(word)) }
 
 proof fn is_spelled_as_it_is(plain: [u8]) {
-  claim if not plain.has(' ') and not plain.has('{') { ink.spelled(ink.of_text(plain)) == plain }
+  claim if not plain.has('{') { ink.spelled(ink.of_text(plain)) == spaceless(plain) }
 }
 
 fn parse_mark(mark: Str) -> Piece {
   claim if succeeds {
-    ink.spelled(ink.of_piece(result)) == "\{".bytes + mark.bytes + "}".bytes
+    ink.spelled(ink.of_piece(result)) == "\{".bytes + spaceless(mark) + "}".bytes
   }
 
   if mark == "index" { fail Mistake.index_not_alone }
@@ -294,6 +332,10 @@ fn parse_mark(mark: Str) -> Piece {
 }
 
 fn parse_index_mark(text: Str) -> IndexMark {
+  claim if succeeds {
+    result.kind.keyword.bytes + ":".bytes + result.written.bytes == text.bytes
+  }
+
   (keyword, some(written)) = text.cut(':') else fail Mistake.bad_index_mark
   kind = Kind.all.first_where(kind => kind.keyword == keyword) else fail Mistake.bad_index_mark
   if written.has('{') { fail Mistake.brace_in_term }

@@ -18,6 +18,11 @@ spec fn has_whole(rows: [Row], word: [Piece]) -> Bool {
   any row in rows { ink.has_word(row.items, word) }
 }
 
+// The index takes many lines, so what goes with its first and last words needn't be together.
+spec fn fits(block: Block, word: [Piece], width: Int, inserts: Inserts) -> Bool {
+  block.style is not :index and lines.fits(word, width, inserts)
+}
+
 spec fn are_from(groups: [List<Row>], rows: [Row]) -> Bool {
   every group in groups {
     every row in group { rows.has(row) }
@@ -52,7 +57,7 @@ pub fn set_pages(
   // A word that fits is all on one page, with its labels.
   claim every block in blocks {
     every word in block.words {
-      if lines.fits(word, format.width, inserts) {
+      if fits(block, word, format.width, inserts) {
         any page in result { ink.has_word(page.items, word) }
       }
     }
@@ -65,7 +70,7 @@ pub fn set_pages(
 
   prove every block in blocks {
     every word in block.words {
-      if lines.fits(word, format.width, inserts) and ink.of_word(word).size > 0 {
+      if fits(block, word, format.width, inserts) and ink.of_word(word).size > 0 {
         any body in bodies { has_whole(body, word) }
       }
     }
@@ -98,7 +103,7 @@ fn rows_of(
   claim ink_of_rows(result) == ink.of_blocks(blocks)
   claim every block in blocks {
     every word in block.words {
-      if lines.fits(word, width, inserts) { has_whole(result, word) }
+      if fits(block, word, width, inserts) { has_whole(result, word) }
     }
   }
 
@@ -107,9 +112,10 @@ fn rows_of(
   var rows = List<Row>(), index_count = 0
   for i, block in blocks {
     invariant ink_of_rows(rows) == ink.of_blocks(blocks[..i])
+    invariant every row in rows { lines.prints_inserts(row.items, inserts) }
     invariant every done in blocks[..i] {
       every word in done.words {
-        if lines.fits(word, width, inserts) { has_whole(rows, word) }
+        if fits(done, word, width, inserts) { has_whole(rows, word) }
       }
     }
 
@@ -119,7 +125,7 @@ fn rows_of(
 
     broken = lines.break_into_lines(block.words, width, inserts)
     if block.style is :index {
-      rows.append(index_rows(broken.flat_map(line => line.items), indexes[index_count]))
+      rows.append(index_rows(joined(broken), indexes[index_count]))
       index_count += 1
       continue
     }
@@ -142,8 +148,24 @@ fn rows_of(
   rows
 }
 
+fn joined(broken: [Line]) -> List<Item> {
+  claim ink.of_items(result) == lines.ink_of(broken)
+  claim every item in result {
+    any line in broken { line.items.has(item) }
+  }
+
+  var items = List<Item>()
+  for line in broken { items.extend(line.items) }
+  items
+}
+
 // The items before `:index` go with the index's first word, and those after it with its last.
 fn index_rows(items: [Item], listed: [IndexLine]) -> List<Row> {
+  claim ink_of_rows(result) == ink.of_items(items)
+  claim every row in result {
+    every item in row.items { item is :text(_) | :entry(_) or items.has(item) }
+  }
+
   split = 1 + (items.find(:index) else panic("the index's block has the index"))
   word = listed.find_where(line => not line.is_spare()) else panic("an index has a word")
   last = listed.find_last_where(line => not line.is_spare()) else panic("an index has a word")
@@ -152,6 +174,9 @@ fn index_rows(items: [Item], listed: [IndexLine]) -> List<Row> {
   first = if items[..split].any(item => item is :mark(_)) { 0 } else { word }
   var rows = List<Row>()
   for i, line in listed {
+    invariant ink_of_rows(rows)
+      == ink.of_items(items[..if i <= first { 0 } else if i <= last { split } else { items.size }])
+
     var row = if i == first { copy items[..split] } else { List<Item>() }
     row.push(if line.is_spare() { :text("") } else { :entry(line.text) })
     if i == last { row.extend(items[split..]) }
