@@ -38,6 +38,11 @@ pub fn reach(written: Manuscript, take posted: List<Galley>) -> Agreement? {
       }
   }
 
+  // Its index has been checked against the marks on those pages.
+  claim if succeeds and result is some(agreed) {
+    agreed.bound.checked_index(written.width) == agreed.index
+  }
+
   // It only fails for a mistake in the labels, and no book has one.
   claim if fails { last labels.mistakes returned found and not found.is_empty() }
   claim before book.bind(_) { last labels.mistakes returned found and found.is_empty() }

@@ -1,9 +1,10 @@
 // Binds the chapters' pages into a book. The rules are checked here on the pages themselves, so
 // they don't depend on the reports, or on how the workers came to agree.
 import ./folios { Folio }
-import ./indexing
+import ./indexing { Entry }
 import ./listing
 import ./pages { Columns, Page, has_label }
+import ./terms { Term }
 
 // `openings` has the index of each chapter's first page.
 pub type Book { pub readonly pages: List<Page>, pub readonly openings: List<Size> }
@@ -126,11 +127,27 @@ fn find_labels(set: [Page]) -> Map<Text, Folio> {
   found
 }
 
+fn Book.entries(self) -> List<Entry> {
+  // A page is listed under a term exactly when a mark or span of that term falls on it.
+  claim every term: Term {
+    every folio: Folio {
+      indexing.lists(result, term, folio)
+        == indexing.falls_on(indexing.sightings(@pages), term, folio)
+    }
+  }
+
+  indexing.entries_of(indexing.marks_on(@pages))
+}
+
 // Returns the index's lines, for the marks that are on these very pages. Returns none if the pages
 // have an index that says anything else.
 pub fn Book.checked_index(self, width: Columns) -> List<Text>? {
-  entries = indexing.entries_of(indexing.marks_on(@pages))
-  listed = listing.lines_of(entries, width).map(line => line.text)
+  claim if result is some(checked) {
+    checked == listing.lines_of(@entries(), width).map(line => line.text)
+      and every printed in indexes_on(@pages) { printed == checked }
+  }
+
+  listed = listing.lines_of(@entries(), width).map(line => line.text)
   if indexes_on(@pages).all(printed => printed == listed) { listed } else { none }
 }
 

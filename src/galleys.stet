@@ -100,6 +100,15 @@ pub fn lay_out(view: Board, index: Size, source: [u8], edition: Digest) -> Galle
       }
   }
 
+  // It only depends on the entries if it has an index, so other chapters are never redone for them.
+  claim if succeeds and markup.parse(source) returns parsed {
+    if any block in parsed { block.style is :index } {
+      result.report.entries == view.entries
+    } else {
+      result.report.entries is none
+    }
+  }
+
   // It has one slot for each label that the text refers to, and the pages were set with that room.
   claim if succeeds {
     result.report.assumptions.all_distinct(assumed => assumed.label)
@@ -134,6 +143,11 @@ pub fn lay_out(view: Board, index: Size, source: [u8], edition: Digest) -> Galle
   claim if succeeds { result.report.edition == edition }
   claim if succeeds and view.chapters[index].report is some(last) and last.edition == edition {
     carries_on(last.assumptions, result.report.assumptions)
+  }
+
+  // So does each index's room, which can only flip a limited number of times.
+  claim if succeeds and view.chapters[index].report is some(last) and last.edition == edition {
+    rooms.carry_on(last.index_rooms, result.report.index_rooms)
   }
 
   chapter = view.chapters[index]

@@ -48,6 +48,10 @@ pub spec fn may_follow(earlier: Room, later: Room) -> Bool {
     and (later.length == earlier.used or earlier.is_shrinking)
 }
 
+pub spec fn carry_on(earlier: [Room], later: [Room]) -> Bool {
+  every i in 0..min(earlier.size, later.size) { may_follow(earlier[i], later[i]) }
+}
+
 // The room for each of a chapter's indexes, and the lines that fill it.
 pub data Fitting { rooms: List<Room> = [], indexes: List<List<IndexLine>> = [] }
 
@@ -58,6 +62,9 @@ pub fn fit(
   listed: [IndexLine],
   earlier: [Room],
 ) -> Fitting {
+  claim result.rooms.size == blocks.count(block => block.style is :index)
+  claim carry_on(earlier, result.rooms)
+
   index_blocks = blocks.filter(block => block.style is :index)
   var indexes = List.filled(index_blocks.size, copy listed)
   var lengths = lengths_on(typeset.set_pages(blocks, format, 1, inserts, indexes))
