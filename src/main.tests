@@ -509,3 +509,50 @@ test "room is still reserved below a marked last word, if that settles the book"
     expect published_pages()[1].ends_with("/sedimentologist, x/z, ii/ii")
   })
 }
+
+// The index is in front, and each line that `growth` adds to it pushes every later page.
+fn indexed_chapters(growth: Int) -> List<Text> {
+  marks = List.filled_by(growth, i => "\{index:t{i}}").join("")
+  ["\{page:x}\n\{index}", `a{index:a}`, "{filler(4)}b\{index:b}\{label:x}{marks}"]
+}
+
+fn expect_grown_index() {
+  expect published_pages()[..3] == ["8/a, v/b, 8/i", "t0, 8/t1, 8/t2, 8/t3, 8/ii", "t4, 8/iii"]
+}
+
+test "workers that race, or are killed, never settle on a stale index" with scenarios {
+  with_linked_book(() => {
+    write_chapters(indexed_chapters(0))
+    _ = work()
+    write_chapters(indexed_chapters(5))
+    runs = simulate(only: [:process_crash], () => run_workers(2))
+    survivors = runs.filter(ran => ran.exit_code != 137)
+    expect survivors.all(ran => ran.exit_code == 0)
+    if survivors.is_empty() { _ = work() }
+    expect_grown_index()
+  })
+}
+
+test "a mark that's saved before the book is written is never missed" with scenarios {
+  with_linked_book(() => {
+    write_chapters(indexed_chapters(0))
+    _ = work()
+    remove_file(book_file)
+    operation = each(1..=90)
+    (listed, was_published) = sim.pause_at_file_operation(
+      operation,
+      1m,
+      () => index_lines(),
+      _ => {
+        write_file("bk/c", indexed_chapters(5)[2])
+        read_file(book_file) is not none
+      },
+    )
+
+    if operation == 90 { expect was_published is none }  // So no operation was left out.
+    if was_published == false {
+      expect listed.last() == "t4, 8"
+      expect_grown_index()
+    }
+  })
+}
