@@ -2,5 +2,5 @@
   "width": 44,
   "lines": 12,
   "front": ["contents.txt", "preface.txt"],
-  "chapters": ["rain.txt", "rivers.txt"]
+  "chapters": ["rain.txt", "rivers.txt", "index.txt"]
 }

@@ -1,0 +1,3 @@
+# Index {label:index}
+
+{index}
