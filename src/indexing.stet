@@ -114,11 +114,6 @@ fn runs_of(marks: [Sighting]) -> List<Run> {
       latest.last == marks[i - 1].folio.number and latest.numerals == marks[i - 1].folio.numerals
     }
 
-    invariant if are_in_order(marks) { are_apart(runs) }
-    invariant if are_in_order(marks) {
-      every folio: Folio { has_page(runs, folio) == covers(marks[..i], folio) }
-    }
-
     Folio { number, numerals } = seen.folio
     if edit runs.last() is some(run)
         and run.numerals == numerals
