@@ -1,11 +1,7 @@
 # Notes
 
 ## Open questions
-- **Where should reserved room go if a mark is on the index's own last word?** That's a mark below
-  `{index}` at the very end of a chapter. It can flip between two pages even with blank lines after the
-  last entry, so then they go above the last line instead, and rules 8 and 9 hold. If that's the
-  index's only line and a mark is just above `{index}` too, that mark and any label beside it stay on
-  the first blank line. Marks in those places could be refused instead.
+None.
 
 ## Rules that must always hold
 1. Every page reference in the published book names the page where its target really falls.
@@ -20,6 +16,9 @@
 9. Wherever the index is, the workers finish, every page reference stays right, and the book is never
    called settled with a stale index.
 10. A mark takes no room: the text is set just as if a label stood there.
+11. In the published book, each `{where:NAME}` prints the first of these that applies: `this page` if
+    its label is on the page that the words are printed on, `opposite` if it's on the facing page,
+    `overleaf` if it's on the back of this right-hand page, or else `page 12` or `page iv`.
 
 ## Other rules that a user would notice
 - Page 1 is a right-hand page. Every chapter, even an empty or last one, takes whole sheets, and a
@@ -49,6 +48,16 @@
 - A chapter is edited if its bytes differ, whatever its modification time.
 - A book that comes out the same isn't written again.
 - `build` uses no more workers than there are chapters. If a helper dies, it says so and carries on.
+
+### `{where:NAME}`
+- An even page faces the next one, whatever their chapters or numerals, so iv faces 5. Page 1 faces
+  nothing. From a left-hand page, the page before is named by its number.
+- Its words are never split across lines, and are part of any word that they touch.
+- Each one takes just the room of its own words, whatever others to the same label print. If it keeps
+  flipping, as when its words push it on to a page where it needs shorter ones, it alone gets reserved
+  room, as a page number does.
+- It may stand wherever `{page:NAME}` may, and has the same mistakes. A missing label is reported once
+  for each chapter and kind of reference, as `{page:NAME}` or `{where:NAME}`.
 
 ### The index
 - A mark goes with a word exactly as a label does. A span marks the pages of its `from` and its `to`,
