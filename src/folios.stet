@@ -29,6 +29,31 @@ pub fn Folio.text(self) -> Text {
 // A book opens on page 1, which is on the right.
 pub fn Folio.is_right_hand(self) -> Bool { @number % 2 == 1 }
 
+// Returns the words that send a reader to this page from the page `here`.
+pub fn Folio.seen_from(self, here: Folio) -> Text {
+  claim if @number >= 1 and here.number >= 1 { result.bytes == directions(here, self) }
+
+  // A reader is only left without a number if the page is in sight, or is the next one.
+  claim result == "page {@text()}" or -1 <= @number - here.number <= 1
+
+  facing = if here.is_right_hand() { here.number - 1 } else { here.number + 1 }
+  if @number == here.number { return "this page" }
+  if @number == facing { return "opposite" }
+  if here.is_right_hand() and @number == here.number + 1 { return "overleaf" }
+  "page {@text()}"
+}
+
+// The book lies open at pages 6 and 7 together, and pages 7 and 8 are the two sides of one leaf.
+spec fn directions(here: Folio, target: Folio) -> [u8] {
+  if target.number == here.number { return "this page".bytes }
+  if target.number / 2 == here.number / 2 { return "opposite".bytes }
+  if (target.number + 1) / 2 == (here.number + 1) / 2 and target.number > here.number {
+    return "overleaf".bytes
+  }
+
+  "page ".bytes + target.text().bytes
+}
+
 fn roman(number: Int) -> Text {
   var text = "", rest = number
   for (value, symbol) in roman_symbols {

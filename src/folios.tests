@@ -10,3 +10,23 @@ test "a roman number is spelled one decimal place at a time" {
 
 expect Folio { number: 4000, numerals: :roman }.text() == "4000"
 expect Folio { number: 12, numerals: :arabic }.text() == "12"
+
+// In this book the front matter ends on page iv.
+fn seen_from(here: Int, targets: [Int]) -> List<Text> {
+  targets.map(target => folio(target).seen_from(folio(here)))
+}
+
+fn folio(number: Int) -> Folio {
+  Folio { number, numerals: if number <= 4 { :roman } else { :arabic } }
+}
+
+test "a page is named by its number, unless it's in sight or overleaf" {
+  expect seen_from(7, [5, 6, 7, 8, 9]) == ["page 5", "opposite", "this page", "overleaf", "page 9"]
+  expect seen_from(6, [4, 5, 6, 7, 8]) == ["page iv", "page 5", "this page", "opposite", "page 8"]
+}
+
+test "the front matter faces the main pages, and page 1 faces nothing" {
+  expect seen_from(4, [5]) == ["opposite"] and seen_from(5, [4]) == ["opposite"]
+  expect seen_from(1, [1, 2, 3]) == ["this page", "overleaf", "page iii"]
+  expect seen_from(2, [1]) == ["page i"]
+}
