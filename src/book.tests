@@ -19,6 +19,19 @@ test "pages that agree make a book" {
     == ["see 4\n\n{margin}1\n", "\n2\n", "\n{margin}3\n", "here\n\n4\n"]
 }
 
+test "a \{where:NAME} prints the words for the page that it's on, and is checked as a number is" {
+  pointer = Item.reference(Reference { label: "x", serial: 0, folio: arabic(4) })
+  var set = List.filled_by(6, i => page(i + 1, [pointer, :line_end]))
+  set[3].items.push(:label("x"))
+  bound = bind([set]) else panic("it was refused")
+  expect bound.text(20).split('\u{c}').map(printed => printed.lines()[0])
+    == ["page 4", "page 4", "overleaf", "this page", "opposite", "page 4"]
+
+  set[3].items.truncate(2)
+  set[4].items.push(:label("x"))
+  expect bind([set]) is none
+}
+
 test "a reference to the wrong page, or to none, is refused" {
   expect bind(citing(arabic(3))) is none
   expect bind(citing(Folio { number: 4, numerals: :roman })) is none

@@ -1,12 +1,13 @@
 // Lays out one chapter on what the board says about the others.
 import json { Json }
 import ./board { Board }
+import ./citations { Citation }
 import ./indexing { Entry }
 import ./ink
 import ./lines { Insert }
 import ./listing
 import ./markup { Block }
-import ./pages { Page, Reference, has_label }
+import ./pages { Page, has_label, number_text }
 import ./reports { Assumption, Digest, MarkPlace, Place, Report }
 import ./rooms { Fitting, Room }
 import ./slots { Slot }
@@ -55,19 +56,19 @@ pub spec fn lists_references(assumptions: [Assumption], set: [Page]) -> Bool {
   }
 }
 
-spec fn refers_to(blocks: [Block], label: Str) -> Bool {
+spec fn cites(blocks: [Block], citation: Citation) -> Bool {
   any block in blocks {
     any word in block.words {
-      any piece in word { piece is :reference(name) and name == label }
+      any piece in word { piece is :reference(found) and found == citation }
     }
   }
 }
 
 spec fn carries_on(earlier: [Assumption], later: [Assumption]) -> Bool {
-  if earlier.all_distinct(assumed => assumed.label) {
+  if earlier.all_distinct(assumed => assumed.citation()) {
     every was in earlier {
       every now in later {
-        if now.label == was.label { slots.may_follow(was.slot, now.slot) }
+        if now.citation() == was.citation() { slots.may_follow(was.slot, now.slot) }
       }
     }
   }
@@ -109,15 +110,15 @@ pub fn lay_out(view: Board, index: Size, source: [u8], edition: Digest) -> Galle
     }
   }
 
-  // It has one slot for each label that the text refers to, and the pages were set with that room.
+  // It has one slot for each of the text's citations, and the pages were set with that room.
   claim if succeeds {
-    result.report.assumptions.all_distinct(assumed => assumed.label)
+    result.report.assumptions.all_distinct(assumed => assumed.citation())
   }
 
   claim if succeeds and markup.parse(source) returns parsed {
-    every label: Text {
-      refers_to(parsed, label)
-        == any assumed in result.report.assumptions { assumed.label == label }
+    every citation: Citation {
+      cites(parsed, citation)
+        == any assumed in result.report.assumptions { assumed.citation() == citation }
     }
   }
 
@@ -126,7 +127,7 @@ pub fn lay_out(view: Board, index: Size, source: [u8], edition: Digest) -> Galle
       asked == result.report.format
         and made == result.pages
         and every assumed in result.report.assumptions {
-          given.get(assumed.label)?.width == assumed.slot.width
+          given.get(assumed.citation())?.width == assumed.slot.width
         }
     }
   }
@@ -134,7 +135,7 @@ pub fn lay_out(view: Board, index: Size, source: [u8], edition: Digest) -> Galle
   // Each page number fits in its room.
   claim if succeeds {
     every assumed in result.report.assumptions {
-      assumed.slot.width >= Reference { label: assumed.label, folio: assumed.folio }.text().size
+      assumed.slot.width >= number_text(assumed.folio).size
     }
   }
 
@@ -155,21 +156,32 @@ pub fn lay_out(view: Board, index: Size, source: [u8], edition: Digest) -> Galle
   blocks = markup.parse(source)
   earlier_slots = slots_in(chapter.report, edition)
 
-  var assumptions = List<Assumption>(), inserts = Map<Text, Insert>()
-  targets = targets_of(blocks)
-  for label in targets {
+  var assumptions = List<Assumption>(), inserts = Map<Citation, Insert>()
+  cited = citations_in(blocks)
+  for citation in cited {
     invariant every target, insert in inserts {
-      any assumed in assumptions { assumed.label == target and assumed.folio == insert.folio }
+      any assumed in assumptions {
+        assumed.citation() == target and assumed.folio == insert.folio
+      }
     }
 
     invariant every assumed in assumptions {
-      inserts.get(assumed.label)?.width == assumed.slot.width
+      inserts.get(assumed.citation())?.width == assumed.slot.width
     }
 
-    reference = Reference { label, folio: view.label_folios.get(label) }
-    slot = (earlier_slots.get(label) else Slot {}).fitted(reference.text().size)
-    assumptions.push(Assumption { label, folio: reference.folio, slot })
-    inserts[label] = Insert { folio: reference.folio, width: slot.width }
+    folio = view.label_folios.get(citation.label)
+    number = number_text(folio)
+
+    // For now, a {where:NAME} has room for whichever words it prints.
+    needed = if citation.is_where() {
+      max("this page".size, "page {number}".size)
+    } else {
+      number.size
+    }
+
+    slot = (earlier_slots.get(citation) else Slot {}).fitted(needed)
+    assumptions.push(Assumption { label: citation.label, serial: citation.serial, folio, slot })
+    inserts[citation] = Insert { folio, width: slot.width }
   }
 
   var entries: List<Entry>? = none, fitting = Fitting {}
@@ -198,35 +210,35 @@ pub fn lay_out(view: Board, index: Size, source: [u8], edition: Digest) -> Galle
 
 // The slots are kept in the report because the next layout may be another worker's. They start
 // afresh after an edit, since a number that narrows because the text changed isn't flipping.
-fn slots_in(report: Report?, edition: Digest) -> Map<Text, Slot> {
+fn slots_in(report: Report?, edition: Digest) -> Map<Citation, Slot> {
   claim if report is some(last)
       and last.edition == edition
-      and last.assumptions.all_distinct(assumed => assumed.label) {
-    every assumed in last.assumptions { result.get(assumed.label) == assumed.slot }
+      and last.assumptions.all_distinct(assumed => assumed.citation()) {
+    every assumed in last.assumptions { result.get(assumed.citation()) == assumed.slot }
   }
 
   earlier = report else return Map()
   if earlier.edition != edition { return Map() }
-  Map.of(earlier.assumptions, assumed => (assumed.label, assumed.slot))
+  Map.of(earlier.assumptions, assumed => (assumed.citation(), assumed.slot))
 }
 
 fn rooms_in(report: Report?, edition: Digest) -> List<Room> {
   if report is some(last) and last.edition == edition { last.index_rooms } else { [] }
 }
 
-fn targets_of(blocks: [Block]) -> Set<Text> {
-  claim every label: Text { result.has(label) == refers_to(blocks, label) }
+fn citations_in(blocks: [Block]) -> Set<Citation> {
+  claim every citation: Citation { result.has(citation) == cites(blocks, citation) }
 
-  var targets = Set<Text>()
+  var cited = Set<Citation>()
   for block in blocks {
     for word in block.words {
       for piece in word {
-        if piece is :reference(label) { targets.add(label) }
+        if piece is :reference(citation) { cited.add(citation) }
       }
     }
   }
 
-  targets
+  cited
 }
 
 fn places_in(set: [Page]) -> List<Place> {

@@ -1,11 +1,12 @@
 // For claims: what a text says, leaving out how it's spaced, broken into lines and underlined, and
 // what its index lists.
 // Setting a chapter must keep its ink, so that nothing is lost, repeated or moved.
+import ./citations { Citation }
 import ./markup { Block, Piece, Word }
 import ./pages { Item, Page }
 import ./terms { IndexMark }
 
-pub spec type Mark = byte(u8) | label(Text) | reference(Text) | index_mark(IndexMark) | index
+pub spec type Mark = byte(u8) | label(Text) | reference(Citation) | index_mark(IndexMark) | index
 
 pub spec fn of_text(text: [u8]) -> [Mark] {
   text.flat_map(byte => if byte == ' ' { [] } else { [Mark.byte(byte)] })
@@ -15,7 +16,7 @@ pub spec fn of_piece(piece: Piece) -> [Mark] {
   match piece {
     :text(text) => of_text(text)
     :label(name) => [Mark.label(name)]
-    :reference(name) => [Mark.reference(name)]
+    :reference(citation) => [Mark.reference(citation)]
     :mark(mark) => [Mark.index_mark(mark)]
     :index => [Mark.index]
   }
@@ -29,7 +30,7 @@ pub spec fn of_item(item: Item) -> [Mark] {
   match item {
     :text(text) => of_text(text)
     :label(name) => [Mark.label(name)]
-    :reference(reference) => [Mark.reference(reference.label)]
+    :reference(reference) => [Mark.reference(reference.citation())]
     :mark(mark) => [Mark.index_mark(mark)]
     :index => [Mark.index]
     :underline(_) | :entry(_) | :line_end => []
@@ -48,7 +49,8 @@ spec fn written(mark: Mark) -> [u8] {
   match mark {
     :byte(byte) => if byte == '{' { [byte, byte] } else { [byte] }
     :label(name) => "\{label:".bytes + name.bytes + "}".bytes
-    :reference(name) => "\{page:".bytes + name.bytes + "}".bytes
+    :reference(it) if it.serial is none => "\{page:".bytes + it.label.bytes + "}".bytes
+    :reference(it) => "\{where:".bytes + it.label.bytes + "}".bytes
     :index_mark(it) => "\{".bytes + it.kind.keyword.bytes + ":".bytes + it.written.bytes + "}".bytes
     :index => "\{index}".bytes
   }

@@ -1,6 +1,6 @@
 // What the author should be told about labels and reserved room, once the chapters' reports agree.
 import ./board { Board, Chapter }
-import ./pages { Reference }
+import ./pages
 import ./reports { Place }
 
 pub spec fn places_of(chapter: Chapter) -> [Place] {
@@ -81,7 +81,8 @@ pub fn reservations(view: Board) -> List<Text> {
   for chapter in view.chapters {
     report = chapter.report else continue
     for assumed in report.assumptions {
-      printed = Reference { label: assumed.label, folio: assumed.folio }.text()
+      if assumed.citation().is_where() { continue }
+      printed = pages.number_text(assumed.folio)
       if assumed.slot.width > printed.size {
         messages.push(
           "{chapter.name}: \{page:{assumed.label}} kept flipping, so {assumed.slot.width} columns are reserved for {printed}"

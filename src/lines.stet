@@ -1,5 +1,6 @@
 // Breaks a block's words into lines.
 import unicode
+import ./citations { Citation }
 import ./folios { Folio }
 import ./ink { Mark }
 import ./markup { Piece, Word }
@@ -9,8 +10,8 @@ import ./pages { Columns, Item, Reference }
 // left at the end of the line.
 pub data Insert { folio: Folio?, width: Int }
 
-// There is one for each label that the text refers to.
-pub type Inserts = Map<Text, Insert>
+// There is one for each of the text's citations.
+pub type Inserts = Map<Citation, Insert>
 
 pub data Line { items: List<Item> = [], width: Int = 0 }
 
@@ -27,7 +28,7 @@ pub spec fn fits(word: [Piece], width: Int, inserts: Inserts) -> Bool {
   word.sum(piece => match piece {
     :text(text) => unicode.display_width(text)
     :label(_) | :mark(_) | :index => 0
-    :reference(name) => inserts.get(name)?.width else 0
+    :reference(citation) => inserts.get(citation)?.width else 0
   }) <= width
 }
 
@@ -49,7 +50,7 @@ spec fn keeps_whole_words(before: Breaker, after: Breaker) -> Bool {
 pub spec fn prints_inserts(items: [Item], inserts: Inserts) -> Bool {
   every item in items {
     if item is :reference(reference) {
-      inserts.get(reference.label) is some(insert) and insert.folio == reference.folio
+      inserts.get(reference.citation()) is some(insert) and insert.folio == reference.folio
     }
   }
 }
@@ -108,7 +109,7 @@ fn Breaker.end_line(edit self) {
   @finished.push(replace(edit @line, Line {}))
 }
 
-// A word that's wider than the page is cut between two characters, but never inside a page number.
+// A word that's wider than the page is cut between two characters, but never inside a reference.
 fn Breaker.add_long_word(edit self, word: Word, inserts: Inserts) {
   claim ink_so_far(self) == ink_so_far(old self) + ink.of_word(word)
   claim keeps_whole_words(old self, self)
@@ -167,9 +168,10 @@ fn Line.add(edit self, piece: Piece, inserts: Inserts) {
     :label(name) => @items.push(:label(name))
     :mark(mark) => @items.push(:mark(mark))
     :index => @items.push(:index)
-    :reference(name) => {
-      insert = insert_for(name, inserts)
-      @items.push(:reference(Reference { label: name, folio: insert.folio }))
+    :reference(citation) => {
+      insert = insert_for(citation, inserts)
+      reference = Reference { label: citation.label, serial: citation.serial, folio: insert.folio }
+      @items.push(:reference(reference))
       @width += insert.width
     }
   }
@@ -186,10 +188,10 @@ fn width_of(piece: Piece, inserts: Inserts) -> Int {
   match piece {
     :text(text) => unicode.display_width(text)
     :label(_) | :mark(_) | :index => 0
-    :reference(name) => insert_for(name, inserts).width
+    :reference(citation) => insert_for(citation, inserts).width
   }
 }
 
-fn insert_for(label: Str, inserts: Inserts) -> read Insert {
-  inserts.get(label) else panic("every reference has an insert")
+fn insert_for(citation: Citation, inserts: Inserts) -> read Insert {
+  inserts.get(citation) else panic("every reference has an insert")
 }

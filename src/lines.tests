@@ -1,7 +1,13 @@
-// Breaks one paragraph at 20 columns. References to x print as 12, and take `reserved` columns.
+const label_page = Folio { number: 12, numerals: :arabic }
+
+// Breaks one paragraph at 20 columns, on page 12. That's where x is too, and its references take
+// `reserved` columns.
 fn broken(source: Str, reserved: Int = 2) -> List<Text> {
-  var inserts = Map<Text, Insert>()
-  inserts["x"] = Insert { folio: Folio { number: 12, numerals: :arabic }, width: reserved }
+  var inserts = Map<Citation, Insert>()
+  for citation in [Citation { label: "x" }, Citation { label: "x", serial: 0 }] {
+    inserts[citation] = Insert { folio: label_page, width: reserved }
+  }
+
   break_into_lines(markup.parse(source)[0].words, 20, inserts)
     .map(line => { line.items.map(item => show(item)).join("") })
 }
@@ -12,7 +18,7 @@ fn show(item: Item) -> Text {
     :index => "<index>"
     :label(name) => "<{name}>"
     :mark(mark) => "<{mark.written}>"
-    :reference(reference) => reference.text()
+    :reference(reference) => reference.text(label_page)
     :line_end => "\n"
   }
 }
@@ -38,6 +44,13 @@ test "space that's reserved for a reference is left at the end of its line" {
 test "a word that's wider than the page is cut, but not inside a page number" {
   expect broken("a {"x".repeat(25)} b") == ["a", "x".repeat(20), "xxxxx b"]
   expect broken("{"x".repeat(19)}\{page:x}.") == ["x".repeat(19), "12."]
+}
+
+test "the words of a \{where:NAME} stay together, and with any word that they touch" {
+  expect broken(`1234567890 {where:x}`, reserved: 9) == ["1234567890 this page"]
+  expect broken(`12345678901 {where:x}`, reserved: 9) == ["12345678901", "this page"]
+  expect broken(`123456789 ({where:x})`, reserved: 9) == ["123456789", "(this page)"]
+  expect broken("{"x".repeat(15)}\{where:x}.", reserved: 9) == ["x".repeat(15), "this page."]
 }
 
 test "widths are in columns, and an accent stays with its letter" {

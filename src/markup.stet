@@ -1,10 +1,11 @@
 // Reads a chapter's plain text into headings and paragraphs, with their labels, references and
 // index marks.
 import unicode
+import ./citations { Citation }
 import ./ink { Mark, spaceless }
 import ./terms { IndexMark, Kind, Term }
 
-pub type Piece = text(Str) | label(Str) | reference(Str) | mark(IndexMark) | index
+pub type Piece = text(Str) | label(Str) | reference(Citation) | mark(IndexMark) | index
 
 // Pieces with no space between them, which stay on one line if they can.
 pub type Word = List<Piece>
@@ -40,6 +41,7 @@ type Parser {
   line_number: Int = 0,
   // The line on which each open span began.
   open_spans: Map<Term, Int> = Map(),
+  next_serial: Size = 0,
 }
 
 // What the author wrote, without its spacing and the signs that begin its headings.
@@ -167,6 +169,7 @@ fn Parser.add_words(edit self, line: Str) {
     track_spans(edit @open_spans, word, @line_number)
     is_seen = word.any(is_visible)
     if not is_seen { word = word.filter(piece => not is_spacing(piece)) }
+    give_serials(edit word, edit @next_serial)
     prove spelling(word) == wording_of_word(text)
 
     spec with_word = ink_so_far(self) + ink.of_word(word)
@@ -225,6 +228,17 @@ fn track_spans(edit open_spans: Map<Term, Int>, word: Word, line_number: Int) {
         open_spans[mark.term()] = line_number
       }
       :to => if open_spans.swap_remove(mark.term()) is none { fail Mistake.span_not_open }
+    }
+  }
+}
+
+fn give_serials(edit word: Word, edit next: Size) {
+  claim spelling(word) == spelling(old word)
+
+  for edit piece in word {
+    if edit piece is :reference(citation) and citation.is_where() {
+      citation.serial = next
+      next += 1
     }
   }
 }
@@ -326,9 +340,11 @@ fn parse_mark(mark: Str) -> Piece {
   if mark == "index" { fail Mistake.index_not_alone }
   if mark.starts_with("index") { return :mark(parse_index_mark(mark)) }
   (kind, some(name)) = mark.cut(':') else fail Mistake.bad_mark
-  if kind is not "label" | "page" { fail Mistake.bad_mark }
+  if kind is not "label" | "page" | "where" { fail Mistake.bad_mark }
   if name.is_empty() or not name.char_list().all(is_name_character) { fail Mistake.bad_name }
-  if kind == "label" { :label(name) } else { :reference(name) }
+  if kind == "label" { return :label(name) }
+  if kind == "page" { return :reference(Citation { label: name }) }
+  :reference(Citation { label: name, serial: 0 })  // `give_serials` puts that right.
 }
 
 fn parse_index_mark(text: Str) -> IndexMark {

@@ -11,7 +11,7 @@ fn show(piece: Piece) -> Text {
   match piece {
     :text(text) => text
     :label(name) => "<{name}>"
-    :reference(name) => "[{name}]"
+    :reference(citation) => "[{citation.label}{citation.serial.map(n => "#{n}") else ""}]"
     :mark(mark) => "<{mark.kind.name}:{mark.term().main}/{mark.term().sub else ""}>"
     :index => "INDEX"
   }
@@ -26,6 +26,24 @@ test "blank lines and headings divide the text into blocks" {
 test "marks may be part of a word" {
   expect outline(`(p.{page:a}-{page:b.2}) x{label:été} {{1,2}`)
     == [`paragraph: (p.[a]-[b.2]) x<été> {1,2}`]
+}
+
+test "each \{where:NAME} has a serial number of its own" {
+  expect outline(
+    "# \{where:a}\n(\{where:a}/\{page:a}/\{where:b}) \{label:c} \{where:a}\n\{\{where:a}"
+  ) == ["title: [a#0]", `paragraph: ([a#1]/[a]/[b#2]) <c>[a#3] {where:a}`]
+}
+
+test "\{where:NAME} has the same mistakes as \{page:NAME}" {
+  (text, mistake) = each(
+    (`{where:x`, Mistake.bad_mark),
+    (`{where x}`, Mistake.bad_mark),
+    (`{where}`, Mistake.bad_mark),
+    (`{where:}`, Mistake.bad_name),
+    (`{where:a,b}`, Mistake.bad_name),
+  )
+
+  expect parse("a\n{text}") fails SyntaxError { line_number: 2, mistake }
 }
 
 test "a label may be named in any script" {

@@ -1,6 +1,7 @@
 // A page that has been set. Labels, references and index marks keep their places among its text, so
 // that they can be checked on the very pages that are printed.
 import json { Json }
+import ./citations { Citation }
 import ./folios { Folio, Numerals }
 import ./terms { IndexMark }
 
@@ -11,8 +12,8 @@ pub type Rows = Int where 4 <= it <= 1000, "must be 4 to 1000"
 // `lines` counts the lines of text, and not the foot of the page.
 pub data Format { width: Columns, lines: Rows, numerals: Numerals }
 
-// The folio is none while nobody has said where the label is.
-pub data Reference { label: Text, folio: Folio? }
+// A citation, and its label's folio. That's none while nobody has said where the label is.
+pub data Reference { label: Text, serial: Size? = none, folio: Folio? }
 
 pub type Item =
   | text(Text)
@@ -32,17 +33,25 @@ pub spec fn has_label(page: Page, label: Str) -> Bool {
   any item in page.items { item is :label(name) and name == label }
 }
 
-pub fn Reference.text(self) -> Text { @folio?.text() else "?" }
+pub fn Reference.citation(self) -> Citation { Citation { label: @label, serial: @serial } }
 
-// What a reader sees of an item. A reference prints its folio just as that page's foot does.
-spec fn in_print(item: Item) -> [u8] {
+// Returns what it prints on the page `here`.
+pub fn Reference.text(self, here: Folio) -> Text {
+  if @serial is none { number_text(@folio) } else { @folio?.seen_from(here) else "page ?" }
+}
+
+pub fn number_text(folio: Folio?) -> Text { folio?.text() else "?" }
+
+// What a reader sees of an item on the page `here`. A {page:NAME} prints its folio just as that
+// page's foot does.
+spec fn in_print(item: Item, here: Folio) -> [u8] {
   match item {
     :text(text) | :entry(text) | :underline(text) => text.bytes
     :label(_) | :mark(_) | :index => []
     :reference(reference) => if reference.folio is some(folio) {
-      folio.text().bytes
+      if reference.serial is none { folio.text().bytes } else { folio.seen_from(here).bytes }
     } else {
-      "?".bytes
+      if reference.serial is none { "?".bytes } else { "page ?".bytes }
     }
     :line_end => "\n".bytes
   }
@@ -50,7 +59,7 @@ spec fn in_print(item: Item) -> [u8] {
 
 // The page's number is at its foot, on the outer edge.
 pub fn Page.text(self, width: Columns) -> Text {
-  claim result.starts_with(@items.flat_map(item => in_print(item)))
+  claim result.starts_with(@items.flat_map(item => in_print(item, @folio)))
   claim result.ends_with("{@folio.text()}\n")
 
   var printed = ""
@@ -58,7 +67,7 @@ pub fn Page.text(self, width: Columns) -> Text {
     match item {
       :text(text) | :entry(text) | :underline(text) => printed.add(text)
       :label(_) | :mark(_) | :index => {}
-      :reference(reference) => printed.add(reference.text())
+      :reference(reference) => printed.add(reference.text(@folio))
       :line_end => printed.add("\n")
     }
   }

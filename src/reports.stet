@@ -2,6 +2,7 @@
 import codec
 import json { Json }
 import sha256
+import ./citations { Citation }
 import ./folios { Folio }
 import ./indexing { Entry }
 import ./pages { Format }
@@ -18,8 +19,10 @@ pub type PageCount = Size where it > 0 and it % 2 == 0
 pub data Place { label: Text, offset: Size }
 pub data MarkPlace { mark: IndexMark, offset: Size }
 
-// What the chapter printed for a label, and the room that it gave it.
-pub data Assumption { label: Text, folio: Folio?, slot: Slot }
+// Where the chapter took a citation's label to be, and the room that it gave the citation.
+pub data Assumption { label: Text, serial: Size? = none, folio: Folio?, slot: Slot }
+
+pub fn Assumption.citation(self) -> Citation { Citation { label: @label, serial: @serial } }
 
 pub data Report {
   // What the worker assumed.

@@ -1,11 +1,12 @@
-// Decides how much room a chapter gives to its references to one label.
+// Decides how much room a chapter gives to a citation.
 //
 // A reference can flip for ever: "viii" pushes its target on to page ix, and "ix" is short enough
 // to pull it back. So a slot only narrows a few times, and from then on keeps the widest width that
 // it needs. Once no slot changes, no chapter's length does, and the book settles.
 
-// The longest page number has the 19 digits of an Int, and a minus sign would make 20.
-pub const widest = 20
+// The longest page number has the 19 digits of an Int, and a minus sign would make 20. A
+// {where:NAME} puts "page " before it.
+pub const widest = 25
 pub type Width = Int where 1 <= it <= widest
 
 // Page numbers move about while the first lengths arrive, so one narrowing isn't yet a flip.
@@ -14,9 +15,9 @@ type Narrowings = Int where 0 <= it <= max_narrowings
 
 pub data Slot { width: Width = 1, narrowings: Narrowings = 0 }
 
-// Returns the slot for a page number that takes `needed` columns.
+// Returns the slot for a reference that takes `needed` columns.
 pub fn Slot.fitted(self, needed: Width) -> Slot {
-  // The number always fits, and has no room to spare unless it has kept flipping.
+  // The reference always fits, and has no room to spare unless it has kept flipping.
   claim result.width >= needed
   claim if @narrowings < max_narrowings { result.width == needed }
 

@@ -1,10 +1,15 @@
 import unicode
+import ./citations { Citation }
 import ./lines { Insert }
 
 // Sets pages of 20 columns. References to x print as 7.
 fn pages_of(source: Str, height: Rows = 4, first_page: Int = 1) -> List<Page> {
-  var inserts = Map<Text, Insert>()
-  inserts["x"] = Insert { folio: Folio { number: 7, numerals: :arabic }, width: 1 }
+  var inserts = Map<Citation, Insert>()
+  inserts[Citation { label: "x" }] = Insert {
+    folio: Folio { number: 7, numerals: :arabic },
+    width: 1,
+  }
+
   format = Format { width: 20, lines: height, numerals: :arabic }
   set_pages(markup.parse(source), format, first_page, inserts)
 }
@@ -120,8 +125,9 @@ test "where lines and pages break depends on a reference's room, and not on its 
   blocks = markup.parse(tokens.map(token => token.source).join(""))
   format = Format { width: 20, lines: 4, numerals: :roman }
   layouts = [(1, 1), (7, 18), (1001, 99999)].map(((first_page, number)) => {
-    inserts =
-      Map.of_pairs([(Text("x"), Insert { folio: Folio { number, numerals: :roman }, width: 5 })])
+    inserts = Map.of_pairs([
+      (Citation { label: "x" }, Insert { folio: Folio { number, numerals: :roman }, width: 5 }),
+    ])
     set_pages(blocks, format, first_page, inserts).map(page => {
       page.items.map(item => if item is :reference(_) { Item.text("?") } else { item })
     })

@@ -1,0 +1,8 @@
+// A reference as the author wrote it: {page:NAME} or {where:NAME}.
+
+// A chapter's {page:NAME}s to one label all print alike, so they're one citation. Each {where:NAME}
+// is a citation of its own, since its words depend on the page that it's on. So it has a `serial`
+// number, which counts from 0 in each chapter.
+pub data Citation { label: Text, serial: Size? = none }
+
+pub fn Citation.is_where(self) -> Bool { @serial is not none }
