@@ -109,7 +109,7 @@ fn references_are_true(set: [Page]) -> Bool {
   true
 }
 
-fn find_labels(set: [Page]) -> Map<Text, Folio> {
+pub fn find_labels(set: [Page]) -> Map<Text, Folio> {
   claim every label, folio in result { has_label_on(set, label, folio) }
   claim every page in set {
     every item in page.items {

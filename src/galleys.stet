@@ -4,10 +4,11 @@ import ./board { Board }
 import ./citations { Citation }
 import ./indexing { Entry }
 import ./ink
-import ./lines { Insert }
-import ./listing
+import ./lines { Insert, Inserts }
+import ./listing { IndexLine }
 import ./markup { Block }
 import ./pages { Page, has_label, number_text }
+import ./refitting
 import ./reports { Assumption, Digest, MarkPlace, Place, Report }
 import ./rooms { Fitting, Room }
 import ./slots { Slot }
@@ -127,7 +128,7 @@ pub fn lay_out(view: Board, index: Size, source: [u8], edition: Digest) -> Galle
       asked == result.report.format
         and made == result.pages
         and every assumed in result.report.assumptions {
-          given.get(assumed.citation())?.width == assumed.slot.width
+          given.get(assumed.citation())?.slot == assumed.slot
         }
     }
   }
@@ -135,7 +136,7 @@ pub fn lay_out(view: Board, index: Size, source: [u8], edition: Digest) -> Galle
   // Each page number fits in its room.
   claim if succeeds {
     every assumed in result.report.assumptions {
-      assumed.slot.width >= number_text(assumed.folio).size
+      assumed.serial is not none or assumed.slot.width >= number_text(assumed.folio).size
     }
   }
 
@@ -156,56 +157,57 @@ pub fn lay_out(view: Board, index: Size, source: [u8], edition: Digest) -> Galle
   blocks = markup.parse(source)
   earlier_slots = slots_in(chapter.report, edition)
 
-  var assumptions = List<Assumption>(), inserts = Map<Citation, Insert>()
-  cited = citations_in(blocks)
-  for citation in cited {
-    invariant every target, insert in inserts {
-      any assumed in assumptions {
-        assumed.citation() == target and assumed.folio == insert.folio
-      }
-    }
-
-    invariant every assumed in assumptions {
-      inserts.get(assumed.citation())?.width == assumed.slot.width
-    }
-
+  var inserts = Map<Citation, Insert>()
+  for citation in citations_in(blocks) {
     folio = view.label_folios.get(citation.label)
-    number = number_text(folio)
-
-    // For now, a {where:NAME} has room for whichever words it prints.
-    needed = if citation.is_where() {
-      max("this page".size, "page {number}".size)
-    } else {
-      number.size
-    }
-
-    slot = (earlier_slots.get(citation) else Slot {}).fitted(needed)
-    assumptions.push(Assumption { label: citation.label, serial: citation.serial, folio, slot })
-    inserts[citation] = Insert { folio, width: slot.width }
+    earlier = earlier_slots.get(citation) else Slot {}
+    slot = if citation.is_where() { earlier } else { earlier.fitted(number_text(folio).size) }
+    inserts[citation] = Insert { folio, slot }
   }
 
-  var entries: List<Entry>? = none, fitting = Fitting {}
+  var entries: List<Entry>? = none, listed = List<IndexLine>()
   if blocks.any(block => block.style is :index) {
     entries = view.entries
     listed = listing.lines_of(view.entries, chapter.format.width)
-    fitting = rooms.fit(blocks, chapter.format, inserts, listed, rooms_in(chapter.report, edition))
   }
 
-  set = typeset.set_pages(blocks, chapter.format, first_page, inserts, fitting.indexes)
-  report = Report {
-    source: reports.digest(source),
-    format: chapter.format,
-    first_page,
-    assumptions,
-    entries,
-    index_rooms: fitting.rooms,
-    page_count: set.size,
-    places: places_in(set),
-    marks: marks_in(set),
-    edition,
-  }
+  earlier_rooms = rooms_in(chapter.report, edition)
+  loop {
+    fitting = if entries is none {
+      Fitting {}
+    } else {
+      rooms.fit(blocks, chapter.format, inserts, listed, earlier_rooms)
+    }
 
-  Galley { report, pages: set }
+    set = typeset.set_pages(blocks, chapter.format, first_page, inserts, fitting.indexes)
+    if refitting.refit(edit inserts, set) { continue }
+
+    report = Report {
+      source: reports.digest(source),
+      format: chapter.format,
+      first_page,
+      assumptions: assumptions_of(inserts),
+      entries,
+      index_rooms: fitting.rooms,
+      page_count: set.size,
+      places: places_in(set),
+      marks: marks_in(set),
+      edition,
+    }
+
+    return Galley { report, pages: set }
+  }
+}
+
+fn assumptions_of(inserts: Inserts) -> List<Assumption> {
+  inserts.map((citation, insert) => {
+    Assumption {
+      label: citation.label,
+      serial: citation.serial,
+      folio: insert.folio,
+      slot: insert.slot,
+    }
+  })
 }
 
 // The slots are kept in the report because the next layout may be another worker's. They start

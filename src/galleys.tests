@@ -1,7 +1,7 @@
 import ./board { Chapter }
 import ./folios { Numerals }
 import ./pages { Format }
-import ./samples { filler, flipping_index, flipping_text }
+import ./samples { filler, flipping_index, flipping_text, flipping_where }
 
 fn board_for(source: Str, numerals: Numerals, report: Report?) -> Board {
   format = Format { width: 20, lines: 4, numerals }
@@ -78,4 +78,32 @@ test "an index's reserved room is given back after an edit" {
 
   view = board_for(flipping_index(), :roman, settled)
   expect lay_out(view, 0, flipping_index(), "second").report.index_rooms[0].length == 1
+}
+
+fn slot_widths(galley: Galley) -> List<Int> {
+  galley.report.assumptions.map(assumed => assumed.slot.width)
+}
+
+test "each \{where:NAME} gets just the room for its own words, even in the first layout" {
+  made = attempts(
+    "\{page:x} \{where:x}\n{filler(3)}\{where:x}\n{filler(3)}\{label:x}\{where:x}",
+    :arabic,
+  )
+  expect made.map(galley => slot_widths(galley)) == [[1, 6, 8, 9], [1, 6, 8, 9]]
+  expect made[1].pages[..3].map(page => Text(page.text(20).lines()[0]))
+    == ["3 page 3", "opposite", "this page"]
+}
+
+test "a \{where:NAME} that pushes itself on to the next page gets reserved room, and no other does" {
+  settled = attempts("{flipping_where()}\n\{where:x}", :arabic).last() else panic("it was laid out")
+  expect slot_widths(settled) == [9, 6]
+  expect settled.pages[0].text(20).lines()[3] == "It is back on"
+  expect settled.pages[1].text(20).starts_with("page 1\n\npage 1\n")
+}
+
+test "a \{where:NAME} is fitted to where the index has pushed it" {
+  marks = `{index:a}{index:b}{index:c}`
+  settled = attempts("\{label:x}\n\{index}\n\{where:x}{marks}", :arabic).last()
+    else panic("it was laid out")
+  expect slot_widths(settled) == [6] and settled.pages[1].text(20).starts_with("page 1\n")
 }

@@ -5,10 +5,11 @@ import ./folios { Folio }
 import ./ink { Mark }
 import ./markup { Piece, Word }
 import ./pages { Columns, Item, Reference }
+import ./slots { Slot }
 
 // What a reference prints, and how many columns of its line it takes. Any that it doesn't fill are
 // left at the end of the line.
-pub data Insert { folio: Folio?, width: Int }
+pub data Insert { folio: Folio?, slot: Slot }
 
 // There is one for each of the text's citations.
 pub type Inserts = Map<Citation, Insert>
@@ -28,7 +29,7 @@ pub spec fn fits(word: [Piece], width: Int, inserts: Inserts) -> Bool {
   word.sum(piece => match piece {
     :text(text) => unicode.display_width(text)
     :label(_) | :mark(_) | :index => 0
-    :reference(citation) => inserts.get(citation)?.width else 0
+    :reference(citation) => inserts.get(citation)?.slot.width else 0
   }) <= width
 }
 
@@ -172,7 +173,7 @@ fn Line.add(edit self, piece: Piece, inserts: Inserts) {
       insert = insert_for(citation, inserts)
       reference = Reference { label: citation.label, serial: citation.serial, folio: insert.folio }
       @items.push(:reference(reference))
-      @width += insert.width
+      @width += insert.slot.width
     }
   }
 }
@@ -188,7 +189,7 @@ fn width_of(piece: Piece, inserts: Inserts) -> Int {
   match piece {
     :text(text) => unicode.display_width(text)
     :label(_) | :mark(_) | :index => 0
-    :reference(citation) => insert_for(citation, inserts).width
+    :reference(citation) => insert_for(citation, inserts).slot.width
   }
 }
 

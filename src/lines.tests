@@ -5,7 +5,7 @@ const label_page = Folio { number: 12, numerals: :arabic }
 fn broken(source: Str, reserved: Int = 2) -> List<Text> {
   var inserts = Map<Citation, Insert>()
   for citation in [Citation { label: "x" }, Citation { label: "x", serial: 0 }] {
-    inserts[citation] = Insert { folio: label_page, width: reserved }
+    inserts[citation] = Insert { folio: label_page, slot: Slot { width: reserved } }
   }
 
   break_into_lines(markup.parse(source)[0].words, 20, inserts)

@@ -556,3 +556,85 @@ test "a mark that's saved before the book is written is never missed" with scena
     }
   })
 }
+
+// This takes two lines, or three if the words of its reference leave no room for `word`.
+fn worst_cases(word: Str) -> Text {
+  "For the worst cases, see \{where:floods} {word}\{index:{word}}"
+}
+
+const floods = `Floods{label:floods} come.`
+
+fn write_paragraphs(name: Str, paragraphs: [Text]) {
+  write_file("bk/{name}", "{paragraphs.join("\n\n")}\n")
+}
+
+// What follows each "see" on its line, in page order.
+fn directions() -> List<Text> {
+  published().lines().filter_map(line => Text(try line.strip_prefix("see ")))
+}
+
+test "each \{where:NAME} says how near its label is, and takes just that room" with scenarios {
+  with_book(() => {
+    write_contents(`"chapters": ["a"]`)
+    write_paragraphs("a", [
+      "Rain falls.",
+      worst_cases("straight"),
+      "Rivers rise.",
+      worst_cases("quickly"),
+      floods,
+      worst_cases("slowly"),
+      "Rivers fall.",
+      worst_cases("sometime"),
+    ])
+    expect index_lines() == ["quickly, 2", "slowly, 3", "sometime, 4", "straight, 1"]
+    expect directions()
+      == ["page 3 straight", "opposite quickly", "this page slowly", "page 3 sometime"]
+  })
+}
+
+test "the words of a \{where:NAME} push the text after them" with scenarios {
+  with_book(() => {
+    write_contents(`"chapters": ["a"]`)
+    write_paragraphs("a", [floods, worst_cases("quickly")])
+    expect index_lines() == ["quickly, 2"] and directions() == ["this page"]
+
+    write_paragraphs("a", ["Rain falls.", worst_cases("sometime"), floods])
+    expect index_lines() == ["sometime, 2"] and directions() == ["overleaf"]
+  })
+}
+
+test "the last page of the front matter faces the first chapter" with scenarios {
+  with_book(() => {
+    thanks = `Thanks{label:thanks} to all.`
+    write_contents(`"front": ["f"], "chapters": ["a"]`)
+    write_paragraphs("f", [thanks, "Read on.", "Rain falls.", worst_cases("quickly")])
+    write_paragraphs("a", [
+      floods,
+      `For all who helped, see {where:thanks} sometime{index:sometime}`,
+    ])
+    expect index_lines() == ["quickly, ii", "sometime, 3"]
+    expect directions() == ["opposite quickly", "page i sometime"]
+
+    write_paragraphs("f", ["Rain falls.", worst_cases("quickly"), thanks])
+    expect index_lines() == ["quickly, i", "sometime, 4"]
+    expect directions() == ["page 3 quickly", "opposite"]
+  })
+}
+
+test "a doubled brace doesn't begin a \{where:NAME}" with scenarios {
+  with_book(() => {
+    write_contents(`"chapters": ["a"]`)
+    write_file("bk/a", "Type \{\{where:floods} here.\{index:here}\n")
+    expect index_lines() == ["here, 1"] and published().starts_with(`Type {where:floods}`)
+  })
+}
+
+test "a chapter with \{where:NAME} is laid out just once after an edit that moves nothing"
+    with scenarios {
+  with_book(() => {
+    write_file("bk/b", "{filler(3)}Look over here, \{where:x}\n{filler(3)}\{where:y}\{label:y}")
+    _ = work()
+    write_file("bk/b", "{filler(3)}Look over there, \{where:x}\n{filler(3)}\{where:y}\{label:y}")
+    expect work()[..2] == ["laid out b on 4 pages (its text changed)", "published the book"]
+  })
+}

@@ -14,3 +14,6 @@ pub const flipping_mark = `{index:sedimentologist}`
 
 // Like `flipping_text`, but it's the index that pushes the mark.
 pub fn flipping_index() -> Text { "\{index}\n{filler(29)}TARGET{flipping_mark}\n" }
+
+// "this page" is too long for the last line of page 1, and "page 1" is short enough to come back.
+pub fn flipping_where() -> Text { "TARGET\{label:x}\n{filler(2)}It is back on \{where:x}\n" }

@@ -1,13 +1,14 @@
 import unicode
 import ./citations { Citation }
 import ./lines { Insert }
+import ./slots { Slot }
 
 // Sets pages of 20 columns. References to x print as 7.
 fn pages_of(source: Str, height: Rows = 4, first_page: Int = 1) -> List<Page> {
   var inserts = Map<Citation, Insert>()
   inserts[Citation { label: "x" }] = Insert {
     folio: Folio { number: 7, numerals: :arabic },
-    width: 1,
+    slot: Slot { width: 1 },
   }
 
   format = Format { width: 20, lines: height, numerals: :arabic }
@@ -126,7 +127,10 @@ test "where lines and pages break depends on a reference's room, and not on its 
   format = Format { width: 20, lines: 4, numerals: :roman }
   layouts = [(1, 1), (7, 18), (1001, 99999)].map(((first_page, number)) => {
     inserts = Map.of_pairs([
-      (Citation { label: "x" }, Insert { folio: Folio { number, numerals: :roman }, width: 5 }),
+      (
+        Citation { label: "x" },
+        Insert { folio: Folio { number, numerals: :roman }, slot: Slot { width: 5 } },
+      ),
     ])
     set_pages(blocks, format, first_page, inserts).map(page => {
       page.items.map(item => if item is :reference(_) { Item.text("?") } else { item })
