@@ -6,3 +6,7 @@
 pub data Citation { label: Text, serial: Size? = none }
 
 pub fn Citation.is_where(self) -> Bool { @serial is not none }
+
+pub fn Citation.written(self) -> Text {
+  if @is_where() { "\{where:{@label}}" } else { "\{page:{@label}}" }
+}

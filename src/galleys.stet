@@ -2,6 +2,7 @@
 import json { Json }
 import ./board { Board }
 import ./citations { Citation }
+import ./folios { Folio }
 import ./indexing { Entry }
 import ./ink
 import ./lines { Insert, Inserts }
@@ -186,7 +187,7 @@ pub fn lay_out(view: Board, index: Size, source: [u8], edition: Digest) -> Galle
       source: reports.digest(source),
       format: chapter.format,
       first_page,
-      assumptions: assumptions_of(inserts),
+      assumptions: assumptions_of(inserts, set),
       entries,
       index_rooms: fitting.rooms,
       page_count: set.size,
@@ -199,13 +200,23 @@ pub fn lay_out(view: Board, index: Size, source: [u8], edition: Digest) -> Galle
   }
 }
 
-fn assumptions_of(inserts: Inserts) -> List<Assumption> {
+fn assumptions_of(inserts: Inserts, set: [Page]) -> List<Assumption> {
+  var where_folios = Map<Citation, Folio>()
+  for page in set {
+    for item in page.items {
+      if item is :reference(reference) and reference.serial is not none {
+        where_folios[reference.citation()] = page.folio
+      }
+    }
+  }
+
   inserts.map((citation, insert) => {
     Assumption {
       label: citation.label,
       serial: citation.serial,
       folio: insert.folio,
       slot: insert.slot,
+      printed_on: where_folios.get(citation),
     }
   })
 }

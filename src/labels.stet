@@ -1,6 +1,5 @@
 // What the author should be told about labels and reserved room, once the chapters' reports agree.
 import ./board { Board, Chapter }
-import ./pages
 import ./reports { Place }
 
 pub spec fn places_of(chapter: Chapter) -> [Place] {
@@ -60,6 +59,7 @@ pub fn mistakes(view: Board) -> List<Text> {
       }
     }
 
+    var missing = Set<Text>()
     spec is_still_empty = messages.is_empty()
     for j, assumed in report.assumptions {
       invariant messages.is_empty()
@@ -67,7 +67,10 @@ pub fn mistakes(view: Board) -> List<Text> {
 
       prove view.label_folios.has(assumed.label) == is_in(view.chapters, assumed.label)
       if not view.label_folios.has(assumed.label) {
-        messages.push("{chapter.name}: \{page:{assumed.label}} has no label in any chapter")
+        written = assumed.citation().written()
+        if missing.add(written) {
+          messages.push("{chapter.name}: {written} has no label in any chapter")
+        }
       }
     }
   }
@@ -81,11 +84,10 @@ pub fn reservations(view: Board) -> List<Text> {
   for chapter in view.chapters {
     report = chapter.report else continue
     for assumed in report.assumptions {
-      if assumed.citation().is_where() { continue }
-      printed = pages.number_text(assumed.folio)
+      printed = assumed.printed()
       if assumed.slot.width > printed.size {
         messages.push(
-          "{chapter.name}: \{page:{assumed.label}} kept flipping, so {assumed.slot.width} columns are reserved for {printed}"
+          "{chapter.name}: {assumed.citation().written()} kept flipping, so {assumed.slot.width} columns are reserved for {printed}"
         )
       }
     }

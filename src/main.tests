@@ -638,3 +638,33 @@ test "a chapter with \{where:NAME} is laid out just once after an edit that move
     expect work()[..2] == ["laid out b on 4 pages (its text changed)", "published the book"]
   })
 }
+
+test "a mistake in a \{where:NAME} is reported, and nothing is published" with scenarios {
+  with_book(() => {
+    (text, message) = each(
+      ("Rain falls, see \{where:floods}.\n", `a: {where:floods} has no label in any chapter`),
+      (
+        "{floods}\n\nSee \{where:}.\n",
+        "a:3: a label's name is made of letters, digits, '-', '_' and '.'",
+      ),
+    )
+    write_file("bk/a", text)
+    ran = run_command("index bk")
+    expect ran.exit_code == 1 and ran.stdout == "" and read_file(book_file) is none
+    expect ran.stderr.lines().last() == "chapters: {message}"
+  })
+}
+
+test "a \{where:NAME} that flips between chapters settles, whoever lays them out" with scenarios {
+  with_book(() => {
+    // "opposite" takes another line, and so another sheet, which moves the label to page 5.
+    write_file("bk/a", "{filler(6)}The flood is \{where:x}\n{filler(1)}")
+    write_file("bk/b", `Floods{label:x}`)
+    write_file("bk/c", "End")
+    runs = simulate(only: [], () => run_workers(2))
+    note = `a: {where:x} kept flipping, so 8 columns are reserved for page 5`
+    expect runs.all(ran => ran.exit_code == 0 and ran.stdout.contains(note))
+    expect published_pages()[1].ends_with("/The flood is/page 5/2")
+    expect published_pages()[4] == "Floods/5"
+  })
+}

@@ -37,10 +37,11 @@ pub fn Reference.citation(self) -> Citation { Citation { label: @label, serial: 
 
 // Returns what it prints on the page `here`.
 pub fn Reference.text(self, here: Folio) -> Text {
-  if @serial is none { number_text(@folio) } else { @folio?.seen_from(here) else "page ?" }
+  if @serial is none { number_text(@folio) } else { where_text(@folio, here) }
 }
 
 pub fn number_text(folio: Folio?) -> Text { folio?.text() else "?" }
+pub fn where_text(folio: Folio?, here: Folio) -> Text { folio?.seen_from(here) else "page ?" }
 
 // What a reader sees of an item on the page `here`. A {page:NAME} prints its folio just as that
 // page's foot does.

@@ -5,7 +5,7 @@ import sha256
 import ./citations { Citation }
 import ./folios { Folio }
 import ./indexing { Entry }
-import ./pages { Format }
+import ./pages { Format, number_text, where_text }
 import ./rooms { Room }
 import ./slots { Slot }
 import ./terms { IndexMark }
@@ -20,9 +20,19 @@ pub data Place { label: Text, offset: Size }
 pub data MarkPlace { mark: IndexMark, offset: Size }
 
 // Where the chapter took a citation's label to be, and the room that it gave the citation.
-pub data Assumption { label: Text, serial: Size? = none, folio: Folio?, slot: Slot }
+pub data Assumption {
+  label: Text,
+  serial: Size? = none,
+  folio: Folio?,
+  slot: Slot,
+  printed_on: Folio? = none,  // Only a {where:NAME} has this.
+}
 
 pub fn Assumption.citation(self) -> Citation { Citation { label: @label, serial: @serial } }
+
+pub fn Assumption.printed(self) -> Text {
+  if @printed_on is some(here) { where_text(@folio, here) } else { number_text(@folio) }
+}
 
 pub data Report {
   // What the worker assumed.
