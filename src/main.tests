@@ -4,7 +4,7 @@ import tasks
 import server/scenarios {
   CommandResult, read_file, remove_file, run_command, start_command, write_file,
 }
-import ./proofreader { citation, proofread, target }
+import ./proofreader { citation, pointer, proofread, target }
 import ./reports
 import ./samples { filler, flipping_index, flipping_mark, flipping_text }
 
@@ -239,7 +239,7 @@ test "a galley that's damaged or lost is made again" with scenarios {
 }
 
 type Name = x | y | z
-type Fragment = word(WordSize) | lines(LineCount) | cite(Name) | paragraph
+type Fragment = word(WordSize) | lines(LineCount) | cite(Name) | point(Name) | paragraph
 type WordSize = Int where 1 <= it <= 20
 type LineCount = Int where 0 <= it <= 6
 data Draft { before_label: Fragments, after_label: Fragments }
@@ -252,6 +252,7 @@ fn text_of(fragments: Fragments) -> Text {
       :word(size) => "{"w".repeat(size)} "
       :lines(count) => filler(count)
       :cite(name) => citation(name.name)
+      :point(name) => pointer(name.name)
       :paragraph => "\n\n"
     })
     .join("")
@@ -666,5 +667,28 @@ test "a \{where:NAME} that flips between chapters settles, whoever lays them out
     expect runs.all(ran => ran.exit_code == 0 and ran.stdout.contains(note))
     expect published_pages()[1].ends_with("/The flood is/page 5/2")
     expect published_pages()[4] == "Floods/5"
+  })
+}
+
+// `growth` moves the first chapter's label away from its references, and from the next chapter's.
+fn pointing_chapters(growth: Int) -> List<Text> {
+  [
+    "START {pointer("x")}\n{filler(3 + growth)}{pointer("y")}{target("x")}{pointer("x")}",
+    "START {pointer("x")}{target("y")}\n{filler(3)}{pointer("y")}{pointer("z")}",
+    "START {target("z")}{pointer("y")}{citation("y")}",
+  ]
+}
+
+test "workers that race, or are killed, never leave a \{where:NAME} stale" with scenarios {
+  with_linked_book(() => {
+    write_chapters(pointing_chapters(0))
+    _ = work()
+    proofread(published(), pointing_chapters(0), 2)
+    write_chapters(pointing_chapters(4))
+    runs = simulate(only: [:process_crash], () => run_workers(2))
+    survivors = runs.filter(ran => ran.exit_code != 137)
+    expect survivors.all(ran => ran.exit_code == 0)
+    if survivors.is_empty() { _ = work() }
+    proofread(published(), pointing_chapters(4), 2)
   })
 }
