@@ -36,10 +36,13 @@ pub fn Folio.seen_from(self, here: Folio) -> Text {
   // A reader is only left without a number if the page is in sight, or is the next one.
   claim result == "page {@text()}" or -1 <= @number - here.number <= 1
 
-  facing = if here.is_right_hand() { here.number - 1 } else { here.number + 1 }
-  if @number == here.number { return "this page" }
-  if @number == facing { return "opposite" }
-  if here.is_right_hand() and @number == here.number + 1 { return "overleaf" }
+  pages_ahead = i128(@number) - i128(here.number)
+  if pages_ahead == 0 { return "this page" }
+  if pages_ahead == 1 {
+    return if here.is_right_hand() { "overleaf" } else { "opposite" }
+  }
+
+  if pages_ahead == -1 and here.is_right_hand() { return "opposite" }
   "page {@text()}"
 }
 

@@ -141,6 +141,14 @@ pub fn lay_out(view: Board, index: Size, source: [u8], edition: Digest) -> Galle
     }
   }
 
+  // So do the words of each {where:NAME}, on the page where they fell, and with none to spare
+  // unless they have kept flipping.
+  claim if succeeds {
+    last typeset.set_pages(_, _, _, given, _) returned made
+      and made == result.pages
+      and refitting.are_fitted(given, made)
+  }
+
   // Until the author edits the book, each slot carries on from the chapter's last report. So it
   // can only change a limited number of times, however many layouts there are.
   claim if succeeds { result.report.edition == edition }
@@ -156,15 +164,7 @@ pub fn lay_out(view: Board, index: Size, source: [u8], edition: Digest) -> Galle
   chapter = view.chapters[index]
   first_page = view.first_pages[index]
   blocks = markup.parse(source)
-  earlier_slots = slots_in(chapter.report, edition)
-
-  var inserts = Map<Citation, Insert>()
-  for citation in citations_in(blocks) {
-    folio = view.label_folios.get(citation.label)
-    earlier = earlier_slots.get(citation) else Slot {}
-    slot = if citation.is_where() { earlier } else { earlier.fitted(number_text(folio).size) }
-    inserts[citation] = Insert { folio, slot }
-  }
+  var inserts = inserts_for(blocks, view.label_folios, slots_in(chapter.report, edition))
 
   var entries: List<Entry>? = none, listed = List<IndexLine>()
   if blocks.any(block => block.style is :index) {
@@ -173,7 +173,11 @@ pub fn lay_out(view: Board, index: Size, source: [u8], edition: Digest) -> Galle
   }
 
   earlier_rooms = rooms_in(chapter.report, edition)
+  spec first_inserts = inserts
   loop {
+    invariant refitting.follow(first_inserts, inserts)
+    decreases refitting.changes_left(inserts)
+
     fitting = if entries is none {
       Fitting {}
     } else {
@@ -200,7 +204,40 @@ pub fn lay_out(view: Board, index: Size, source: [u8], edition: Digest) -> Galle
   }
 }
 
+// A {where:NAME} keeps its earlier slot, until the pages show what it needs.
+fn inserts_for(
+  blocks: [Block],
+  label_folios: Map<Text, Folio>,
+  earlier_slots: Map<Citation, Slot>,
+) -> Inserts {
+  claim every citation: Citation { result.has(citation) == cites(blocks, citation) }
+  claim every citation, insert in result {
+    insert.folio == label_folios.get(citation.label)
+      and slots.may_follow(earlier_slots.get(citation) else Slot {}, insert.slot)
+      and (citation.is_where() or insert.slot.width >= number_text(insert.folio).size)
+  }
+
+  var inserts = Map<Citation, Insert>()
+  for citation in citations_in(blocks) {
+    folio = label_folios.get(citation.label)
+    earlier = earlier_slots.get(citation) else Slot {}
+    slot = if citation.is_where() { earlier } else { earlier.fitted(number_text(folio).size) }
+    inserts[citation] = Insert { folio, slot }
+  }
+
+  inserts
+}
+
 fn assumptions_of(inserts: Inserts, set: [Page]) -> List<Assumption> {
+  claim result.all_distinct(assumed => assumed.citation())
+  claim every assumed in result {
+    inserts.get(assumed.citation()) == Insert { folio: assumed.folio, slot: assumed.slot }
+  }
+
+  claim every citation, _ in inserts {
+    any assumed in result { assumed.citation() == citation }
+  }
+
   var where_folios = Map<Citation, Folio>()
   for page in set {
     for item in page.items {

@@ -64,6 +64,7 @@ pub fn mistakes(view: Board) -> List<Text> {
     for j, assumed in report.assumptions {
       invariant messages.is_empty()
         == (is_still_empty and every a in report.assumptions[..j] { is_in(view.chapters, a.label) })
+      invariant missing.is_empty() or not messages.is_empty()
 
       prove view.label_folios.has(assumed.label) == is_in(view.chapters, assumed.label)
       if not view.label_folios.has(assumed.label) {

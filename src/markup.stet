@@ -235,10 +235,15 @@ fn track_spans(edit open_spans: Map<Term, Int>, word: Word, line_number: Int) {
 fn give_serials(edit word: Word, edit next: Size) {
   claim spelling(word) == spelling(old word)
 
-  for edit piece in word {
-    if edit piece is :reference(citation) and citation.is_where() {
-      citation.serial = next
+  for i in 0..word.size {
+    invariant word.size == (old word).size and spelling(word) == spelling(old word)
+
+    if word[i] is :reference(citation) and citation.is_where() {
+      spec before = word
+      word[i] = :reference(Citation { label: citation.label, serial: next })
       next += 1
+      prove word == before[..i] + [word[i]] + before[i + 1..]
+      prove before == before[..i] + [before[i]] + before[i + 1..]
     }
   }
 }

@@ -29,11 +29,16 @@ pub fn Slot.fitted(self, needed: Width) -> Slot {
   Slot { width: needed, narrowings: @narrowings + 1 }
 }
 
+// The slot holds that many columns, and no more unless it has kept flipping.
+pub spec fn suits(slot: Slot, needed: Int) -> Bool {
+  slot.width == needed or (slot.width > needed and slot.narrowings == max_narrowings)
+}
+
 // The slot is the same, or else has fewer changes left.
 pub spec fn may_follow(earlier: Slot, later: Slot) -> Bool {
   later == earlier or 0 <= changes_left(later) < changes_left(earlier)
 }
 
-spec fn changes_left(slot: Slot) -> Int {
+pub spec fn changes_left(slot: Slot) -> Int {
   (max_narrowings - slot.narrowings) * widest + (widest - slot.width)
 }
