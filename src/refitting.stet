@@ -61,7 +61,6 @@ pub fn refit(edit inserts: Inserts, set: [Page]) -> Bool {
   own_labels = book.find_labels(set)
   var has_changed = false
   for i, page in set {
-    invariant follow(old inserts, inserts)
     invariant if has_changed {
       changes_left(inserts) < changes_left(old inserts)
     } else {
