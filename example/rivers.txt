@@ -1,7 +1,8 @@
 # 2. Rivers {label:rivers}
 
 A river gathers the runoff{index:runoff} (page {page:runoff}) of all the land that slopes toward it. Near its
-source it's steep, and rolls stones. Near the sea it's wide, and carries only silt.{index:river!silt}
+source it's steep, and rolls stones. Near the sea it's wide, and carries only silt,{index:river!silt}
+which floods ({where:floods}) spread over the fields.
 
 ## Floods {label:floods}
 
