@@ -1,0 +1,74 @@
+#!/usr/bin/env python3
+"""Times the built program, $PROGRAM, on books in which each {where:NAME} decides what another prints.
+
+A book is compared with its twin, which has `page {page:NAME}` instead, so that the machine's speed
+doesn't matter. Each book is proofread too.
+"""
+import json
+import os
+import re
+import resource
+import subprocess
+
+PROGRAM = os.environ["PROGRAM"]
+
+
+def write_book(folder, texts, **page_size):
+    os.makedirs(folder, exist_ok=True)
+    names = [f"{i}.txt" for i in range(len(texts))]
+    with open(f"{folder}/book.json", "w") as file:
+        json.dump({"chapters": names, **page_size}, file)
+    for name, text in zip(names, texts):
+        with open(f"{folder}/{name}", "w") as file:
+            file.write(text)
+
+
+def run(*arguments):
+    """Returns the finished process, and the processor time that it took."""
+    before = sum(resource.getrusage(resource.RUSAGE_CHILDREN)[:2])
+    ran = subprocess.run([PROGRAM, *arguments], capture_output=True, text=True, check=True, timeout=120)
+    return ran, sum(resource.getrusage(resource.RUSAGE_CHILDREN)[:2]) - before
+
+
+def proofread(folder, texts):
+    """Reads the book beside its sources, in which each {where:NAME} is a word of its own."""
+    with open(f"{folder}/layout/book.txt") as file:
+        pages = [page.split()[:-1] for page in file.read().split("\f")]
+    printed = ((number, word) for number, page in enumerate(pages, 1) for word in page if word.strip("-="))
+    page_of, references = {}, []
+    for written in re.sub(r"(?m)^##? |\{index:.*?\}|^\{index\}$", "", "\n".join(texts)).split():
+        here, word = next(printed)
+        page_of.update((name, here) for name in re.findall(r"\{label:(\w+)\}", written))
+        if cited := re.search(r"\{where:(\w+)\}", written):
+            words = f"{word} {next(printed)[1]}" if word in ("this", "page") else word
+            references.append((here, cited[1], words))
+        else:
+            assert word == re.sub(r"\{label:\w+\}", "", written), (folder, here, word, written)
+    assert next(printed, None) is None, folder
+
+    for here, name, words in references:
+        near = {here + 1: "overleaf", here ^ 1: "opposite", here: "this page"}
+        assert words == near.get(page_of[name], f"page {page_of[name]}"), (folder, here, name, words)
+
+
+def settle_chapter(folder, text, **page_size):
+    """Returns the index."""
+    write_book(f"{folder}-twin", [text.replace("{where:", "page {page:")], **page_size)
+    write_book(folder, [text], **page_size)
+    _, twin_seconds = run("index", f"{folder}-twin")
+    ran, seconds = run("index", folder)
+    assert seconds < 40 * twin_seconds, f"{folder} took {seconds:.2f} s, and its twin {twin_seconds:.2f} s"
+    proofread(folder, [text])
+    return ran.stdout
+
+
+def a_parts_list_settles_quickly(count):
+    blocks = ["Parts list.{index:parts}", "Each part names its mate."]
+    for i in range(count):
+        blocks += [f"## Tray {i // 3}"] * (i % 3 == 0)
+        blocks.append(f"{{label:p{i}}}Part {i:05} mates with the next one, {{where:p{min(i + 1, count - 1)}}}")
+    assert settle_chapter(f"parts{count}", "\n\n".join(blocks), width=44, lines=12) == "parts, 1\n"
+
+
+a_parts_list_settles_quickly(5_000)
+a_parts_list_settles_quickly(40_000)
