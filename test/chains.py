@@ -6,6 +6,7 @@ doesn't matter. Each book is proofread too.
 """
 import json
 import os
+import random
 import re
 import resource
 import subprocess
@@ -57,7 +58,7 @@ def settle_chapter(folder, text, **page_size):
     write_book(folder, [text], **page_size)
     _, twin_seconds = run("index", f"{folder}-twin")
     ran, seconds = run("index", folder)
-    assert seconds < 40 * twin_seconds, f"{folder} took {seconds:.2f} s, and its twin {twin_seconds:.2f} s"
+    assert seconds < 25 * twin_seconds, f"{folder} took {seconds:.2f} s, and its twin {twin_seconds:.2f} s"
     proofread(folder, [text])
     return ran.stdout
 
@@ -70,5 +71,22 @@ def a_parts_list_settles_quickly(count):
     assert settle_chapter(f"parts{count}", "\n\n".join(blocks), width=44, lines=12) == "parts, 1\n"
 
 
+def any_list_of_like_entries_settles_quickly(seed):
+    """A few entries about fill a page. Each ends in a line with room for "opposite", but not "this page"."""
+    rng = random.Random(seed)
+    width, per_page, full_lines = rng.randint(20, 60), rng.randint(1, 4), rng.randint(0, 2)
+    heading, separator = rng.choice([("## Tray\n", "\n\n")] * 3 + [("", "\n\n"), ("", "\n")])
+    entry_rows = full_lines + 1 + len(separator)
+    lines = max(4, per_page * entry_rows + 3 * bool(heading) - rng.randint(0, 3))
+    line, step, count = "w" * width + " ", rng.choice([-1, 0, 1, 1, 2]), 4_000
+    text = line * rng.randrange(lines) + "\n\n"
+    for i in range(count):
+        text += heading * (i % per_page == 0) + f"{{label:p{i}}}" + line * full_lines + "w" * (width - 9)
+        text += f" {{where:p{(i + step) % count}}}{separator}"
+    settle_chapter(f"list{seed}", text, width=width, lines=lines)
+
+
+for seed in range(60):
+    any_list_of_like_entries_settles_quickly(seed)
 a_parts_list_settles_quickly(5_000)
 a_parts_list_settles_quickly(40_000)
