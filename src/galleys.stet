@@ -76,6 +76,9 @@ spec fn carries_on(earlier: [Assumption], later: [Assumption]) -> Bool {
   }
 }
 
+// Ordinary prose fits after fewer settings than this, and sooner than if it were fitted in order.
+const usual_settings = 12
+
 pub fn lay_out(view: Board, index: Size, source: [u8], edition: Digest) -> Galley {
   require index < view.chapters.size
   claim terminates
@@ -174,6 +177,7 @@ pub fn lay_out(view: Board, index: Size, source: [u8], edition: Digest) -> Galle
 
   earlier_rooms = rooms_in(chapter.report, edition)
   spec first_inserts = inserts
+  var setting_count = 0
   loop {
     invariant refitting.follow(first_inserts, inserts)
     decreases refitting.changes_left(inserts)
@@ -185,7 +189,14 @@ pub fn lay_out(view: Board, index: Size, source: [u8], edition: Digest) -> Galle
     }
 
     set = typeset.set_pages(blocks, chapter.format, first_page, inserts, fitting.indexes)
-    if refitting.refit(edit inserts, set) { continue }
+    setting_count += 1
+    if refitting.refit(edit inserts, set) {
+      if setting_count >= usual_settings {
+        refitting.refit_in_order(edit inserts, blocks, chapter.format, fitting.indexes, set)
+      }
+
+      continue
+    }
 
     report = Report {
       source: reports.digest(source),

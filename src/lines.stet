@@ -14,9 +14,10 @@ pub data Insert { folio: Folio?, slot: Slot }
 // There is one for each of the text's citations.
 pub type Inserts = Map<Citation, Insert>
 
-pub data Line { items: List<Item> = [], width: Int = 0 }
+// It begins with, or in the middle of, the word at position `word` in its block.
+pub data Line { items: List<Item> = [], width: Int = 0, word: Size = 0 }
 
-type Breaker { width: Columns, finished: List<Line> = [], line: Line = Line {} }
+type Breaker { width: Columns, finished: List<Line> = [], line: Line = Line {}, word: Size = 0 }
 
 pub spec fn ink_of(broken: [Line]) -> [Mark] { broken.flat_map(line => ink.of_items(line.items)) }
 
@@ -80,7 +81,8 @@ pub fn break_into_lines(words: [Word], width: Columns, inserts: Inserts) -> List
       if fits(done, width, inserts) { has_set_whole(breaker, done) }
     }
 
-    word_width = word.sum(piece => width_of(piece, inserts))
+    breaker.word = i
+    word_width = width_of_word(word, inserts)
     prove fits(word, width, inserts) == (word_width <= width)
     if not breaker.line.items.is_empty() {
       if breaker.has_room(1 + word_width) {
@@ -107,7 +109,7 @@ fn Breaker.end_line(edit self) {
   claim ink_so_far(self) == ink_so_far(old self)
   claim keeps_whole_words(old self, self)
 
-  @finished.push(replace(edit @line, Line {}))
+  @finished.push(replace(edit @line, Line { word: @word }))
 }
 
 // A word that's wider than the page is cut between two characters, but never inside a reference.
@@ -183,6 +185,10 @@ fn Line.add_text(edit self, text: Str, width: Int) {
 
   if edit @items.last() is some(:text(run)) { run.add(text) } else { @items.push(:text(text)) }
   @width += width
+}
+
+pub fn width_of_word(word: Word, inserts: Inserts) -> Int {
+  word.sum(piece => width_of(piece, inserts))
 }
 
 fn width_of(piece: Piece, inserts: Inserts) -> Int {

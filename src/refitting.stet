@@ -2,12 +2,18 @@
 //
 // Those depend on the page that it falls on, which depends on the room that it and the others are
 // given. So a chapter is set again until no slot changes. A slot can only change so many times.
+//
+// If each one's words decide the next one's page, a setting of the whole chapter only puts one more
+// page right. Then it's much quicker to work through the chapter in order, a few pages at a time.
 import ./book
 import ./citations { Citation }
 import ./folios { Folio }
 import ./lines { Inserts }
-import ./pages { Item, Page, has_label, where_text }
+import ./listing { IndexLine }
+import ./markup { Block }
+import ./pages { Format, Item, Page, Reference, has_label, where_text }
 import ./slots { Width }
+import ./typeset { Bookmark }
 
 // Each {where:NAME} has the room for what it prints, unless these pages show its folio to be stale.
 pub spec fn are_fitted(inserts: Inserts, set: [Page]) -> Bool {
@@ -24,6 +30,14 @@ spec fn is_fitted(item: Item, here: Folio, inserts: Inserts, set: [Page]) -> Boo
     })
     or (inserts.get(reference.citation()) is some(insert)
       and slots.suits(insert.slot, reference.text(here).size))
+}
+
+spec fn has_room(item: Item, here: Folio, inserts: Inserts, own_labels: Map<Text, Folio>) -> Bool {
+  :reference(reference) = item else return true
+  folio = own_labels.get(reference.label) else reference.folio
+  reference.serial is none
+    or (inserts.get(reference.citation()) is some(insert)
+      and slots.suits(insert.slot, where_text(folio, here).size))
 }
 
 // Only the slot of a {where:NAME} may differ, and that has used up some of its changes.
@@ -58,40 +72,127 @@ pub fn refit(edit inserts: Inserts, set: [Page]) -> Bool {
 
   // The board's folio for a label of this chapter is from its last layout. Measuring from these
   // pages to those would count flips that never happened.
-  own_labels = book.find_labels(set)
-  var has_changed = false
-  for i, page in set {
-    invariant if has_changed {
-      changes_left(inserts) < changes_left(old inserts)
+  fit_pages(edit inserts, set, book.find_labels(set)) is not none
+}
+
+const stretch_pages = 6
+
+// A slot can move a label to or from the page above, and that label may be "overleaf" from the page
+// above that.
+const pages_back = 2
+
+// Fits the slots from the first page to the last, going back a little after each change. `set` has
+// the chapter as it was last set. Only `refit` can say that they all fit, since the page of a label
+// that's far ahead is a guess here.
+pub fn refit_in_order(
+  edit inserts: Inserts,
+  blocks: [Block],
+  format: Format,
+  indexes: [List<IndexLine>],
+  set: [Page],
+) {
+  claim follow(old inserts, inserts) and changes_left(inserts) <= changes_left(old inserts)
+
+  last_set = book.find_labels(set)
+  var passed = Map<Text, Folio>(), tops: List<Bookmark> = [Bookmark.first_page()], at = 0
+
+  // This allows for each slot to add a page. Any beyond that are left for the next call.
+  most_pages = set.size + inserts.size
+  while at < most_pages {
+    invariant follow(old inserts, inserts) and changes_left(inserts) <= changes_left(old inserts)
+    decreases (changes_left(inserts), most_pages - at)
+
+    first_page = set[0].folio.number + at
+    stretch =
+      typeset.set_stretch(blocks, format, first_page, inserts, indexes, tops[at], stretch_pages)
+    tops.truncate(at)
+    tops.extend(stretch.tops)
+    for label, folio in book.find_labels(stretch.pages) { passed[label] = folio }
+
+    // The last page has to wait, since it may refer to a label on the next.
+    count = stretch.pages.size - if stretch.ends_chapter { 0 } else { 1 }
+    if count <= 0 { return }
+    own_labels = labels_seen_from(stretch.pages, passed, last_set)
+    if fit_pages(edit inserts, stretch.pages[..count], own_labels) is some(changed) {
+      at = max(at + changed - pages_back, 0)
+    } else if stretch.ends_chapter {
+      return
     } else {
+      at += count
+    }
+  }
+}
+
+// Returns the page of each of the chapter's own labels that `near` refers to. Those that are still
+// ahead are taken to be where they were last set, unless `near` has already gone past that.
+fn labels_seen_from(
+  near: [Page],
+  passed: Map<Text, Folio>,
+  last_set: Map<Text, Folio>,
+) -> Map<Text, Folio> {
+  first_page = near[0].folio.number
+  var found = book.find_labels(near)
+  for page in near {
+    for item in page.items {
+      :reference(Reference { label, .. }) = item else continue
+      if found.has(label) { continue }
+      if passed.get(label) is some(folio) and folio.number < first_page {
+        found[label] = folio
+      } else if last_set.get(label) is some(folio) {
+        found[label] = Folio { ..folio, number: max(folio.number, first_page + near.size) }
+      }
+    }
+  }
+
+  found
+}
+
+// Returns the position of the first page on which a slot has changed.
+fn fit_pages(edit inserts: Inserts, set: [Page], own_labels: Map<Text, Folio>) -> Size? {
+  claim follow(old inserts, inserts)
+  claim if result is none {
+    identical(inserts, old inserts) and every page in set {
+      every item in page.items { has_room(item, page.folio, inserts, own_labels) }
+    }
+  } else {
+    0 <= changes_left(inserts) < changes_left(old inserts)
+  }
+
+  var first_changed: Size? = none
+  for i, page in set {
+    invariant if first_changed is none {
       identical(inserts, old inserts)
+    } else {
+      changes_left(inserts) < changes_left(old inserts)
     }
 
-    invariant has_changed or every done in set[..i] {
-      every item in done.items { is_fitted(item, done.folio, old inserts, set) }
+    invariant first_changed is not none or every done in set[..i] {
+      every item in done.items { has_room(item, done.folio, old inserts, own_labels) }
     }
 
-    spec had_changed = has_changed
+    spec had_changed = first_changed is not none
     for j, item in page.items {
-      invariant follow(old inserts, inserts) and (has_changed or not had_changed)
-      invariant if has_changed {
-        changes_left(inserts) < changes_left(old inserts)
-      } else {
+      invariant follow(old inserts, inserts) and (first_changed is not none or not had_changed)
+      invariant if first_changed is none {
         identical(inserts, old inserts)
+      } else {
+        changes_left(inserts) < changes_left(old inserts)
       }
 
-      invariant has_changed
-        or every done in page.items[..j] { is_fitted(done, page.folio, old inserts, set) }
+      invariant first_changed is not none
+        or every done in page.items[..j] { has_room(done, page.folio, old inserts, own_labels) }
 
       :reference(reference) = item else continue
       if reference.serial is none { continue }
       folio = own_labels.get(reference.label) else reference.folio
       needed = where_text(folio, page.folio).size
-      if fit_slot(edit inserts, reference.citation(), needed) { has_changed = true }
+      if fit_slot(edit inserts, reference.citation(), needed) {
+        first_changed = first_changed else i
+      }
     }
   }
 
-  has_changed
+  first_changed
 }
 
 // Returns true if the slot has changed.

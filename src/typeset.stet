@@ -1,4 +1,6 @@
 // Sets a chapter's blocks into numbered pages.
+part stretches
+
 import ./folios { Folio }
 import ./ink { Mark }
 import ./lines { Inserts, Line }
@@ -7,7 +9,8 @@ import ./markup { Block, Piece, Style, Word }
 import ./pages { Columns, Format, Item, Page, Rows }
 
 // A heading's or bare term's rows are kept with the next, so that it isn't left at a page's foot.
-data Row { items: List<Item>, keeps_with_next: Bool }
+// A row that was made from a line has that line's `word`.
+data Row { items: List<Item>, keeps_with_next: Bool, word: Size? = none }
 
 fn Row.is_gap(self) -> Bool { @items.is_empty() }
 
@@ -137,7 +140,7 @@ fn rows_of(
       invariant rows.size == earlier.size + j and earlier.is_prefix_of(rows)
       invariant every k in 0..j { rows[earlier.size + k].items == all_lines[k].items }
 
-      rows.push(Row { items: line.items, keeps_with_next: rule is not none })
+      rows.push(Row { items: line.items, keeps_with_next: rule is not none, word: line.word })
     }
 
     if rule is some(text) {

@@ -277,3 +277,34 @@ test "a bare term stays with its first subterm, or else is kept whole" {
 test "a label after the index stays with its last word, above any reserved room" {
   expect with_index("\{index}\n\{label:a}", ["w", "x", "y", "z", ""]) == ["w/x/y/z<a>/", "////"]
 }
+
+fn without_underlines(set: [Page]) -> List<Page> {
+  set.map(page => {
+    items = page.items.map(item => if item is :underline(_) { Item.underline("") } else { item })
+    Page { ..page, items }
+  })
+}
+
+test "a stretch has the same pages as the whole chapter, from the top of any of them" (
+  sections: [List<Token>; 3],
+) {
+  texts = sections.map(tokens => tokens.map(token => token.source).join("").repeat(4))
+  blocks = markup.parse(texts.join("\n\{index}\n"))
+  indexes = [9, 30].map(count => {
+    List.filled_by(count, i => IndexLine { text: "{count}.{i}", keeps_with_next: i % 3 == 0 })
+  })
+
+  inserts = Map.of_pairs([(Citation { label: "x" }, Insert { folio: none, slot: Slot {} })])
+  format = Format { width: 20, lines: each(4, 7), numerals: :arabic }
+  whole = set_pages(blocks, format, 1, inserts, indexes)
+  var top = Bookmark.first_page(), at = 0
+  loop {
+    stretch = set_stretch(blocks, format, 1 + at, inserts, indexes, top, 3)
+    expect without_underlines(stretch.pages)
+      == without_underlines(whole[at..].first_items(stretch.pages.size))
+    expect stretch.ends_chapter or stretch.pages.size >= 2
+    if stretch.ends_chapter { expect (at + stretch.pages.size).round_up(2) == whole.size }
+    top = stretch.tops.get(1) else return
+    at += 1
+  }
+}
