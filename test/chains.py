@@ -9,6 +9,7 @@ import os
 import random
 import re
 import resource
+import shutil
 import subprocess
 
 PROGRAM = os.environ["PROGRAM"]
@@ -86,7 +87,44 @@ def any_list_of_like_entries_settles_quickly(seed):
     settle_chapter(f"list{seed}", text, width=width, lines=lines)
 
 
+def settle_chapters(folder, texts, command, **page_size):
+    """Returns what the command printed. The twin is built from an empty layout folder."""
+    shutil.rmtree(f"{folder}-twin", ignore_errors=True)
+    write_book(f"{folder}-twin", [text.replace("{where:", "page {page:") for text in texts], **page_size)
+    write_book(folder, texts, **page_size)
+    _, twin_seconds = run(*command, f"{folder}-twin")
+    ran, seconds = run(*command, folder)
+    layouts = (ran.stdout + ran.stderr).count("laid out")
+    assert layouts <= 15 * len(texts), f"{folder} took {layouts} layouts for {len(texts)} chapters"
+    assert seconds < 25 * twin_seconds, f"{folder} took {seconds:.2f} s, and its twin {twin_seconds:.2f} s"
+    proofread(folder, texts)
+    return ran.stdout
+
+
+def an_edit_to_a_book_of_job_cards_settles_quickly():
+    def card(i, *warnings):
+        mark = "{index:final check}" * (i in (0, 499, 500, 501, 1499))
+        blocks = [f"# Card {i}", *warnings, f"Do the last card's final check now, {{where:end{max(i - 1, 0)}}}"]
+        blocks += ["Do a step."] * 8 + ["Tighten every bolt and screw, and then wipe the housing clean."]
+        return "\n\n".join(blocks + [f"{{label:end{i}}}{mark}Final check.\n"])
+
+    def settle(*command):
+        return settle_chapters("cards", texts, command, width=44, lines=12)
+
+    texts = [card(i) for i in range(1500)]
+    assert settle("index") == "final check, 2, 1000, 1002, 1004, 3000\n"
+    texts[500] = card(500, "Wear gloves.")
+    assert settle("index") == "final check, 2, 1000, 1003, 1007, 4999\n"
+
+    texts += [card(i) for i in range(1500, 2000)]
+    for workers in ["1", "4"]:
+        shutil.rmtree("cards/layout")
+        printed = settle("build", "--workers", workers)
+        assert "settled: 2000 chapters on 7000 pages" in printed and "kept flipping" not in printed
+
+
 for seed in range(60):
     any_list_of_like_entries_settles_quickly(seed)
 a_parts_list_settles_quickly(5_000)
 a_parts_list_settles_quickly(40_000)
+an_edit_to_a_book_of_job_cards_settles_quickly()
