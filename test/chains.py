@@ -35,7 +35,7 @@ def run(*arguments):
 def proofread(folder, texts):
     """Reads the book beside its sources, in which each {where:NAME} is a word of its own."""
     with open(f"{folder}/layout/book.txt") as file:
-        pages = [page.split()[:-1] for page in file.read().split("\f")]
+        pages = [page.split()[:-1] for page in file.read().replace("(no entries)", "").split("\f")]
     printed = ((number, word) for number, page in enumerate(pages, 1) for word in page if word.strip("-="))
     page_of, references = {}, []
     for written in re.sub(r"(?m)^##? |\{index:.*?\}|^\{index\}$", "", "\n".join(texts)).split():
@@ -123,8 +123,34 @@ def an_edit_to_a_book_of_job_cards_settles_quickly():
         assert "settled: 2000 chapters on 7000 pages" in printed and "kept flipping" not in printed
 
 
+def any_book_of_like_chapters_settles_quickly_after_an_edit_and_its_undoing(seed):
+    """Each chapter's label ends a page, unless its reference needs more room than "opposite" does.
+
+    A line more then moves the label, and may add a sheet.
+    """
+    rng = random.Random(seed)
+    width, lines, count = rng.randint(20, 60), rng.randint(5, 12), 200
+    line, label_page, index_every = "w" * width + " ", rng.randint(1, 2), rng.choice([count, count, 1, 2])
+    edited = rng.sample(range(1, count // 4), rng.randint(1, 3))
+
+    def chapter(i, extra_lines):
+        has_index = i % index_every == 0
+        text = "{index}\n" * has_index + "w" * (width - 9) + f" {{where:end{i - 1}}} "
+        text += line * (label_page * lines - 2 - 2 * has_index + extra_lines)
+        return text + f"{{label:end{i}}}{line}" + line * (label_page == 1)
+
+    # From page 1,000 on, "page 1234" is wider than "opposite".
+    opening = line * (1000 * lines - 1) + "{label:end0}End"
+    for extra_lines in [0, 1, 0]:
+        texts = [opening] + [chapter(i, extra_lines * (i in edited)) for i in range(1, count)]
+        command = ["build", "--workers", rng.choice("124")]
+        settle_chapters(f"book{seed}", texts, command, width=width, lines=lines)
+
+
 for seed in range(60):
     any_list_of_like_entries_settles_quickly(seed)
 a_parts_list_settles_quickly(5_000)
 a_parts_list_settles_quickly(40_000)
 an_edit_to_a_book_of_job_cards_settles_quickly()
+for seed in range(12):
+    any_book_of_like_chapters_settles_quickly_after_an_edit_and_its_undoing(seed)
