@@ -119,7 +119,7 @@ proof fn labels_are_where_the_board_says(view: Board, chapters: [List<Page>]) {
   claim every chapter in chapters {
     every page in chapter {
       every item in page.items {
-        if item is :label(label) { view.label_folios.get(label) == page.folio }
+        if item is :label(label) { view.folio_of(label) == page.folio }
       }
     }
   }
@@ -131,7 +131,7 @@ proof fn references_print_what_the_board_says(view: Board, chapters: [List<Page>
     every page in chapter {
       every item in page.items {
         if item is :reference(reference) {
-          reference.folio is not none and view.label_folios.get(reference.label) == reference.folio
+          reference.folio is not none and view.folio_of(reference.label) == reference.folio
         }
       }
     }
@@ -140,7 +140,9 @@ proof fn references_print_what_the_board_says(view: Board, chapters: [List<Page>
 
 proof fn the_board_is_true(view: Board, chapters: [List<Page>]) {
   require all_agree(view, chapters)
-  claim every label, folio in view.label_folios {
-    any chapter in chapters { book.has_label_on(chapter, label, folio) }
+  claim every label: Text {
+    if view.folio_of(label) is some(folio) {
+      any chapter in chapters { book.has_label_on(chapter, label, folio) }
+    }
   }
 }

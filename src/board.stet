@@ -3,20 +3,23 @@
 import ./folios { Folio }
 import ./indexing { Entry, Sighting }
 import ./pages { Format }
-import ./reports { Digest, Report }
+import ./reports { Assumption, Digest, Report }
 
 // `source` and `format` are what the author asks for now. The report may be about older ones.
 pub data Chapter { name: Text, source: Digest, format: Format, report: Report? }
 
+// Which of a chapter's `places` a label has. That stays true when the chapter is laid out again.
+pub data Home { chapter: Size, place: Size }
+
 pub type Board {
   pub readonly chapters: List<Chapter>,
-  pub readonly first_pages: List<Int>,
-  pub readonly label_folios: Map<Text, Folio>,
+  pub readonly first_pages: List<Size>,
+  pub readonly homes: Map<Text, Home>,
   pub readonly entries: List<Entry>,
 }
   claim follow_on(@chapters, @first_pages)
-  claim every label, folio in @label_folios { falls_on(@chapters, @first_pages, label, folio) }
-  claim knows_every_label(@chapters, @label_folios)
+  claim every label, home in @homes { is_at(@chapters, label, home) }
+  claim knows_every_label(@chapters, @homes)
 
 // Why a chapter has to be laid out.
 pub type Reason = new | edited | reformatted | moved | target_moved(label: Text) | entries_changed
@@ -24,7 +27,7 @@ pub type Reason = new | edited | reformatted | moved | target_moved(label: Text)
 pub data Job { index: Size, reason: Reason }
 
 // The first chapter starts on page 1, and each of the others on the odd page after the one before.
-spec fn follow_on(chapters: [Chapter], first_pages: [Int]) -> Bool {
+spec fn follow_on(chapters: [Chapter], first_pages: [Size]) -> Bool {
   first_pages.size == chapters.size and every i in 0..chapters.size {
     first_pages[i] % 2 == 1
       and first_pages[i] == if i == 0 { 1 } else { first_pages[i - 1] + chapters[i - 1].length() }
@@ -32,7 +35,7 @@ spec fn follow_on(chapters: [Chapter], first_pages: [Int]) -> Bool {
 }
 
 // Some chapter's report has the label on that page.
-spec fn falls_on(chapters: [Chapter], first_pages: [Int], label: Str, folio: Folio) -> Bool {
+spec fn falls_on(chapters: [Chapter], first_pages: [Size], label: Str, folio: Folio) -> Bool {
   any i in 0..min(chapters.size, first_pages.size) {
     chapters[i].report is some(report) and any place in report.places {
       place.label == label
@@ -42,10 +45,17 @@ spec fn falls_on(chapters: [Chapter], first_pages: [Int], label: Str, folio: Fol
   }
 }
 
-spec fn knows_every_label(chapters: [Chapter], label_folios: Map<Text, Folio>) -> Bool {
+spec fn is_at(chapters: [Chapter], label: Str, home: Home) -> Bool {
+  home.chapter < chapters.size
+    and chapters[home.chapter].report is some(report)
+    and home.place < report.places.size
+    and report.places[home.place].label == label
+}
+
+spec fn knows_every_label(chapters: [Chapter], homes: Map<Text, Home>) -> Bool {
   every chapter in chapters {
     if chapter.report is some(report) {
-      every place in report.places { label_folios.has(place.label) }
+      every place in report.places { homes.has(place.label) }
     }
   }
 }
@@ -58,9 +68,7 @@ pub spec fn is_current(board: Board, index: Int) -> Bool {
     and report.format == board.chapters[index].format
     and report.first_page == board.first_pages[index]
     and (report.entries is none or report.entries == board.entries)
-    and every assumed in report.assumptions {
-      assumed.folio == board.label_folios.get(assumed.label)
-    }
+    and every assumed in report.assumptions { assumed.folio == board.folio_of(assumed.label) }
 }
 
 fn Chapter.length(self) -> Size {
@@ -73,15 +81,47 @@ pub fn Board.new(take chapters: List<Chapter>) -> Board {
   claim result.chapters == old chapters
 
   first_pages = first_pages_of(chapters)
-  label_folios = find_labels(chapters, first_pages)
+  homes = find_labels(chapters)
   entries = indexing.entries_of(find_marks(chapters, first_pages))
-  Board { chapters, first_pages, label_folios, entries }
+  Board { chapters, first_pages, homes, entries }
 }
 
-fn first_pages_of(chapters: [Chapter]) -> List<Int> {
+// Takes in a newer report on one chapter. Returns false if it can't, as after an edit to the
+// chapter's labels. The index's entries stay as they were, until the next board.
+pub fn Board.update(edit self, index: Size, report: Report) -> Bool {
+  require index < @chapters.size
+  claim @chapters.size == (old @chapters).size
+  claim every i, was in old @chapters {
+    @chapters[i] == if result and i == index { Chapter { ..was, report } } else { was }
+  }
+
+  earlier = @chapters[index].report else return false
+  if earlier.places.map(place => place.label) != report.places.map(place => place.label) {
+    return false
+  }
+
+  has_resized = report.page_count != earlier.page_count
+  @chapters[index].report = report
+  if has_resized { @first_pages = first_pages_of(@chapters) }
+  true
+}
+
+// Returns none if no report has the label.
+pub fn Board.folio_of(self, label: Str) -> Folio? {
+  claim (result is not none) == @homes.has(label)
+  claim if result is some(folio) { falls_on(@chapters, @first_pages, label, folio) }
+
+  home = try @homes.get(label)
+  chapter = @chapters[home.chapter]
+  report = chapter.report else panic("a label's home has a report")
+  number = @first_pages[home.chapter] + report.places[home.place].offset
+  Folio { number, numerals: chapter.format.numerals }
+}
+
+fn first_pages_of(chapters: [Chapter]) -> List<Size> {
   claim follow_on(chapters, result)
 
-  var first_pages = List<Int>(), next = 1
+  var first_pages = List<Size>(), next = 1
   for chapter in chapters {
     first_pages.push(next)
     next += chapter.length()
@@ -90,24 +130,20 @@ fn first_pages_of(chapters: [Chapter]) -> List<Int> {
   first_pages
 }
 
-fn find_labels(chapters: [Chapter], first_pages: [Int]) -> Map<Text, Folio> {
-  require first_pages.size == chapters.size
-  claim every label, folio in result { falls_on(chapters, first_pages, label, folio) }
+fn find_labels(chapters: [Chapter]) -> Map<Text, Home> {
+  claim every label, home in result { is_at(chapters, label, home) }
   claim knows_every_label(chapters, result)
 
-  var found = Map<Text, Folio>()
+  var found = Map<Text, Home>()
   for i, chapter in chapters {
     report = chapter.report else continue
-    for place in report.places {
-      number = first_pages[i] + place.offset
-      found[place.label] = Folio { number, numerals: chapter.format.numerals }
-    }
+    for j, place in report.places { found[place.label] = Home { chapter: i, place: j } }
   }
 
   found
 }
 
-fn find_marks(chapters: [Chapter], first_pages: [Int]) -> List<Sighting> {
+fn find_marks(chapters: [Chapter], first_pages: [Size]) -> List<Sighting> {
   require first_pages.size == chapters.size
 
   var found = List<Sighting>()
@@ -132,9 +168,8 @@ fn Board.staleness(self, index: Size) -> Reason? {
   if report.format != chapter.format { return :reformatted }
   if report.first_page != @first_pages[index] { return :moved }
   if report.entries is some(listed) and listed != @entries { return :entries_changed }
-  wrong = try report.assumptions.first_where(assumed => {
-    assumed.folio != @label_folios.get(assumed.label)
-  })
+  wrong =
+    try report.assumptions.first_where(assumed => { assumed.folio != @folio_of(assumed.label) })
 
   :target_moved(wrong.label)
 }
@@ -162,6 +197,36 @@ pub fn Board.jobs(self) -> List<Job> {
 
   // An index waits for the other chapters, whose marks may yet move, or move back.
   if misplaced.is_empty() { indexed } else { misplaced }
+}
+
+// Returns the first chapter from `start` on that's stale in a way that may move its own text, and
+// so may make others stale in turn. The rest of those that moved only need new numbers.
+pub fn Board.next_reflow(self, start: Size, edition: Digest) -> Job? {
+  claim if result is some(job) {
+    start <= job.index < @chapters.size and not is_current(self, job.index)
+  }
+
+  for index in start..@chapters.size {
+    reason = @staleness(index) else continue
+    if reason is :moved | :target_moved(_) and not @keeps_its_slots(index, edition) {
+      return Job { index, reason }
+    }
+  }
+
+  none
+}
+
+// Returns true if the chapter's next layout would give each reference the room that it has now.
+fn Board.keeps_its_slots(self, index: Size, edition: Digest) -> Bool {
+  report = @chapters[index].report else return false
+  if report.edition != edition { return false }  // The slots start afresh after an edit.
+
+  shift = @first_pages[index] - report.first_page
+  report.assumptions.all(assumed => {
+    printed_on = assumed.printed_on.map(here => Folio { ..here, number: here.number + shift })
+    printed = Assumption { ..assumed, folio: @folio_of(assumed.label), printed_on }.printed()
+    assumed.slot.fitted(printed.size) == assumed.slot
+  })
 }
 
 // When there's nothing left to do, every page number that a chapter printed is where the chapter

@@ -75,3 +75,44 @@ test "an index is redone when the entries change, once the other chapters agree"
   expect board_of([marking(1, 1), listing, reported(9, 2)]).jobs()
     == [Job { index: 2, reason: :moved }]
 }
+
+fn labeled(label: Str, page_count: PageCount, offset: Size) -> Report {
+  Report { ..reported(1, page_count), places: [Place { label, offset }] }
+}
+
+test "a board that's updated is as if the newer report had been read with the others" {
+  var posted: List<Report?> = [labeled("x", 2, 0), labeled("y", 4, 3), labeled("z", 2, 1)]
+  var view = board_of(posted)
+  index = each(0..3)
+  newer = labeled(["x", "y", "z"][index], each(2, 6), each(0, 1))
+  expect view.update(index, newer)
+  posted[index] = newer
+  expect view == board_of(posted)
+
+  expect not view.update(index, labeled("other", 8, 0)) and view == board_of(posted)
+}
+
+test "a stale chapter only has to be reflowed if a reference needs other room" {
+  // Page 9 has grown a digit, and page 3 hasn't.
+  citing = Report { ..reported(1, 2), assumptions: [assuming("x", 9)] }
+  view =
+    board_of([citing, labeled("x", 8, 7), Report { ..citing, assumptions: [assuming("y", 3)] }])
+  expect view.next_reflow(0, "") == Job { index: 0, reason: :target_moved("x") }
+  expect view.next_reflow(1, "") is none and view.jobs().size == 3
+
+  // An edit gives back any reserved room.
+  expect view.next_reflow(1, "edited") == Job { index: 1, reason: :moved }
+}
+
+test "a \{where:NAME} that moves along with its label needs no other room" {
+  opposite = Assumption {
+    ..assuming("x", 2),
+    serial: 0,
+    slot: Slot { width: 8 },
+    printed_on: Folio { number: 3, numerals: :arabic },
+  }
+
+  citing = Report { ..reported(3, 2), assumptions: [opposite] }
+  expect board_of([labeled("x", 4, 3), citing]).next_reflow(0, "") is none
+  expect board_of([labeled("x", 4, 2), citing]).next_reflow(0, "")?.index == 1
+}

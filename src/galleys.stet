@@ -102,7 +102,7 @@ pub fn lay_out(view: Board, index: Size, source: [u8], edition: Digest) -> Galle
     result.report.format == view.chapters[index].format
       and result.report.first_page == view.first_pages[index]
       and every assumed in result.report.assumptions {
-        assumed.folio == view.label_folios.get(assumed.label)
+        assumed.folio == view.folio_of(assumed.label)
       }
   }
 
@@ -167,7 +167,7 @@ pub fn lay_out(view: Board, index: Size, source: [u8], edition: Digest) -> Galle
   chapter = view.chapters[index]
   first_page = view.first_pages[index]
   blocks = markup.parse(source)
-  var inserts = inserts_for(blocks, view.label_folios, slots_in(chapter.report, edition))
+  var inserts = inserts_for(blocks, view, slots_in(chapter.report, edition))
 
   var entries: List<Entry>? = none, listed = List<IndexLine>()
   if blocks.any(block => block.style is :index) {
@@ -216,21 +216,17 @@ pub fn lay_out(view: Board, index: Size, source: [u8], edition: Digest) -> Galle
 }
 
 // A {where:NAME} keeps its earlier slot, until the pages show what it needs.
-fn inserts_for(
-  blocks: [Block],
-  label_folios: Map<Text, Folio>,
-  earlier_slots: Map<Citation, Slot>,
-) -> Inserts {
+fn inserts_for(blocks: [Block], view: Board, earlier_slots: Map<Citation, Slot>) -> Inserts {
   claim every citation: Citation { result.has(citation) == cites(blocks, citation) }
   claim every citation, insert in result {
-    insert.folio == label_folios.get(citation.label)
+    insert.folio == view.folio_of(citation.label)
       and slots.may_follow(earlier_slots.get(citation) else Slot {}, insert.slot)
       and (citation.is_where() or insert.slot.width >= number_text(insert.folio).size)
   }
 
   var inserts = Map<Citation, Insert>()
   for citation in citations_in(blocks) {
-    folio = label_folios.get(citation.label)
+    folio = view.folio_of(citation.label)
     earlier = earlier_slots.get(citation) else Slot {}
     slot = if citation.is_where() { earlier } else { earlier.fitted(number_text(folio).size) }
     inserts[citation] = Insert { folio, slot }

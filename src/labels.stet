@@ -66,8 +66,8 @@ pub fn mistakes(view: Board) -> List<Text> {
         == (is_still_empty and every a in report.assumptions[..j] { is_in(view.chapters, a.label) })
       invariant missing.is_empty() or not messages.is_empty()
 
-      prove view.label_folios.has(assumed.label) == is_in(view.chapters, assumed.label)
-      if not view.label_folios.has(assumed.label) {
+      prove view.homes.has(assumed.label) == is_in(view.chapters, assumed.label)
+      if not view.homes.has(assumed.label) {
         written = assumed.citation().written()
         if missing.add(written) {
           messages.push("{chapter.name}: {written} has no label in any chapter")

@@ -692,3 +692,30 @@ test "workers that race, or are killed, never leave a \{where:NAME} stale" with 
     proofread(published(), pointing_chapters(4), 2)
   })
 }
+
+// If a card's reference says "opposite", that takes another line and moves its label to its second
+// page, so the next card's says "opposite" too. There are more cards than an ordinary book has
+// rounds.
+fn write_cards() -> List<Text> {
+  names = "abcdefghijk".char_list().map(letter => "{letter}")
+  write_contents("\"chapters\": [{names.map(name => "\"{name}\"").join(",")}]")
+  texts = List.filled_by(names.size, i => {
+    opening = if i == 0 { "\n{filler(1)}" } else { "card {pointer(names[i - 1])}" }
+    "START {opening}\n{filler(2)}{target(names[i])}"
+  })
+
+  for i, name in names { write_file("bk/{name}", texts[i]) }
+  texts
+}
+
+test "workers that race, or are killed, settle chapters that each decide the next" with scenarios {
+  with_book(() => {
+    texts = write_cards()
+    runs = simulate(only: [:process_crash], () => run_workers(2))
+    survivors = runs.filter(ran => ran.exit_code != 137)
+    expect survivors.all(ran => ran.exit_code == 0 and not ran.stdout.contains("kept flipping"))
+    if survivors.is_empty() { _ = work() }
+    proofread(published(), texts)
+    expect published().count("opposite") == texts.size - 1
+  })
+}

@@ -3,7 +3,7 @@ import io
 import printf
 import unix { Process }
 import ./agreement { Agreement, board_of }
-import ./board { Board, Job, Reason }
+import ./board { Board, Chapter, Job, Reason }
 import ./exchange { Exchange, Round }
 import ./galleys { Galley }
 import ./labels
@@ -23,6 +23,10 @@ pub data Settled {
   notes: List<Text>,
   index: List<Text>,
 }
+
+// An ordinary book has no more text to move after this many rounds, and until then it's quicker to
+// lay out its chapters side by side than in order.
+const usual_rounds = 6
 
 type RoundEnd = all_agree | look_again | all_claimed(first: Text)
 
@@ -45,25 +49,33 @@ pub fn Worker.settle(self) -> Settled {
 
 // Returns when the reports seem to agree. Only `confirm` can be sure.
 pub fn Worker.lay_out_stale_chapters(self) {
+  var round_count = 0
   loop {
-    match @work_one_round() {
+    match @work_one_round(is_slow: round_count >= usual_rounds) {
       :all_agree => return
-      :look_again => {}
+      :look_again => round_count += 1
       :all_claimed(chapter) => @exchange.wait_for_release(chapter)
     }
   }
 }
 
 // Reads every report, and lays out each stale chapter that no other worker has taken.
-fn Worker.work_one_round(self) -> RoundEnd {
+fn Worker.work_one_round(self, is_slow: Bool) -> RoundEnd {
   // Nothing is read before the round begins.
   claim before manuscript.read(_) { Exchange.begin_round returned _ }
   claim before Exchange.read_report(_, _) { Exchange.begin_round returned _ }
 
-  // A chapter is only laid out if it's stale, on a board of the book as it was just read.
-  claim before Worker.attempt(_, _, seen, job, counted_in) {
-    not board.is_current(seen, job.index)
-      and last manuscript.read returned reading
+  // The work starts from a board of the book as it was just read.
+  claim before Worker.attempt_all(_, _, seen, counted_in) {
+    last manuscript.read returned reading
+      and counted_in == reading.edition()
+      and last board_of(asked, _) returned made
+      and asked == reading
+      and identical(made, seen)
+  }
+
+  claim before Worker.reflow_in_order(_, _, seen, counted_in) {
+    last manuscript.read returned reading
       and counted_in == reading.edition()
       and last board_of(asked, _) returned made
       and asked == reading
@@ -73,16 +85,70 @@ fn Worker.work_one_round(self) -> RoundEnd {
   round = @exchange.begin_round()
   written = manuscript.read(@book_folder)
   view = board_of(written, written.sources.map(source => @exchange.read_report(source.name)))
+  edition = written.edition()
+  if is_slow and view.next_reflow(0, edition) is not none {
+    @reflow_in_order(round, view, edition)
+  } else {
+    @attempt_all(round, view, edition)
+  }
+}
+
+fn Worker.attempt_all(self, round: Round, view: Board, edition: Digest) -> RoundEnd {
+  // A chapter is only laid out if it's stale.
+  claim before Worker.attempt(_, _, seen, job, counted_in) {
+    not board.is_current(seen, job.index) and identical(seen, view) and counted_in == edition
+  }
+
   jobs = view.jobs()
   first = jobs.first() else return :all_agree
-
-  edition = written.edition()
   var has_news = false
   for job in jobs {
     if @attempt(round, view, job, edition) { has_news = true }
   }
 
   if has_news { :look_again } else { :all_claimed(view.chapters[first.index].name) }
+}
+
+// If each chapter's layout decides the next one's, a round only puts one more of them right, and
+// moves all the rest. So this takes each new report into account before it goes on, and leaves the
+// chapters that only need new numbers for later.
+fn Worker.reflow_in_order(self, round: Round, first_view: Board, edition: Digest) -> RoundEnd {
+  // A chapter is only laid out if it's stale.
+  claim before Worker.attempt(_, _, seen, job, counted_in) {
+    not board.is_current(seen, job.index) and counted_in == edition
+  }
+
+  // The board only changes by taking in reports that have been read since.
+  claim before Worker.attempt(_, _, seen, _, _) {
+    seen.chapters.size == first_view.chapters.size and every i, was in first_view.chapters {
+      seen.chapters[i] == was
+        or any Exchange.read_report(_, name) returned found {
+          name == was.name and seen.chapters[i] == Chapter { ..was, report: found }
+        }
+    }
+  }
+
+  var view = copy first_view, start = 0
+  loop {
+    invariant view.chapters.size == first_view.chapters.size
+      and every i, was in first_view.chapters {
+        view.chapters[i] == was
+          or any Exchange.read_report(_, asked) returned found {
+            asked == was.name and view.chapters[i] == Chapter { ..was, report: found }
+          }
+      }
+
+    job = view.next_reflow(start, edition) else return :look_again
+    name = view.chapters[job.index].name
+
+    // Going past another worker's chapter would be going on without its report.
+    if not @attempt(round, view, job, edition) { return :all_claimed(name) }
+    report = @exchange.read_report(name) else return :look_again
+    if not view.update(job.index, report) { return :look_again }
+
+    // This chapter may need another layout, and so may the one before, whose last page faces it.
+    start = max(job.index - 1, 0)
+  }
 }
 
 // Returns true if the chapter now has a newer report than the board's, whoever made it.

@@ -26,3 +26,20 @@ test "an edit that's undone just after its chapter is set isn't left in the book
   expect this_worker.confirm() is none
   expect io.read_text(this_worker.settle().book_file).words().list() == ["Kept", "1", "2"]
 }
+
+test "an edit to a chapter's labels ends the work in order, and isn't missed" {
+  Fs.files["bk/a"] = `{page:x}`.bytes
+  this_worker = Worker("bk")
+  _ = this_worker.work_one_round(is_slow: false)
+  round = this_worker.exchange.begin_round()
+  written = manuscript.read("bk")
+  report = this_worker.exchange.read_report("a") else panic("it was laid out")
+  view = board_of(written, [reports.Report { ..report, first_page: 3 }])
+
+  Fs.files["bk/a"] = `{page:x}{label:x}`.bytes
+  _ = this_worker.work_one_round(is_slow: false)
+  expect this_worker.reflow_in_order(round, view, "another edition") is :look_again
+  _ = take round
+
+  expect io.read_text(this_worker.settle().book_file).words().list() == ["1", "1", "2"]
+}

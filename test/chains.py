@@ -120,7 +120,7 @@ def an_edit_to_a_book_of_job_cards_settles_quickly():
     for workers in ["1", "4"]:
         shutil.rmtree("cards/layout")
         printed = settle("build", "--workers", workers)
-        assert "settled: 2000 chapters on 7000 pages" in printed and "kept flipping" not in printed
+        assert "settled: 2,000 chapters on 7,000 pages" in printed and "kept flipping" not in printed
 
 
 def any_book_of_like_chapters_settles_quickly_after_an_edit_and_its_undoing(seed):
