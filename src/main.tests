@@ -719,3 +719,23 @@ test "workers that race, or are killed, settle chapters that each decide the nex
     expect published().count("opposite") == texts.size - 1
   })
 }
+
+test "a term that can't be seen is empty" with scenarios {
+  with_book(() => {
+    (text, line) = each(
+      ("Rain falls.\n\nRivers\{index:\u{a0}} rise.\n", 3),
+      (
+        "Rain falls.\nRivers\{index-from:river! \u{200b}\u{200e}} rise.\{index-to:river! \u{200b}\u{200e}}\n",
+        2,
+      ),
+    )
+    write_file("bk/a", text)
+    expect run_command("index bk") == CommandResult {
+      exit_code: 1,
+      stderr: "chapters: a:{line}: an index term or subterm is empty\n",
+    }
+
+    write_file("bk/a", "Take a\{index:vitamin\u{a0}C} dose.\n")
+    expect index_lines() == ["vitamin\u{a0}C, 1"]
+  })
+}
