@@ -72,6 +72,12 @@ test "a report from before there were index marks still reads" {
   expect decode_report("galley-5 {reports.digest(body)}\n{body}") == report
 }
 
+test "a galley that an earlier version made for a term that can't be seen isn't used" {
+  var galley = copy attempts(`a{index:x}`, :arabic)[0]
+  galley.report.marks[0].mark.written = each("\u{a0}", "x!\u{200b}")
+  expect decode(galley.encode()) is none and decode_report(galley.encode()) is none
+}
+
 test "an index's reserved room is given back after an edit" {
   settled = attempts(flipping_index(), :roman).last()?.report
   expect settled is some(report) and report.index_rooms[0].length == 2

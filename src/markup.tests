@@ -144,3 +144,43 @@ test "any bytes are either read or refused" (source: List<u8>) {
   blocks = parse(source) catch _ { return }
   expect blocks.all(block => not block.words.is_empty())
 }
+
+table Glyph          | source: Str | is_seen: Bool {
+  space              | " "         | false
+  no_break_space     | "\u{a0}"    | false
+  ideographic_space  | "\u{3000}"  | false
+  line_separator     | "\u{2028}"  | false
+  zero_width_space   | "\u{200b}"  | false
+  joiner             | "\u{200d}"  | false
+  byte_order_mark    | "\u{feff}"  | false
+  direction_mark     | "\u{200f}"  | false
+  arabic_letter_mark | "\u{61c}"   | false
+  isolate            | "\u{2067}"  | false
+  variation_selector | "\u{fe0f}"  | false
+  annotation_anchor  | "\u{fff9}"  | false
+  hieroglyph_joiner  | "\u{13430}" | false
+  soft_hyphen        | "\u{ad}"    | false
+  hangul_filler      | "\u{3164}"  | false
+  blank_braille      | "\u{2800}"  | false
+  letter             | "a"         | true
+  comma              | ","         | true
+  accent             | "\u{301}"   | true
+  arabic_number_sign | "\u{600}"   | true
+}
+
+type Glyphs = List<Glyph> where it.size <= 3
+
+test "a mark is read exactly when its term and subterm each have something to see" (
+  main: Glyphs,
+  sub: Glyphs?,
+) {
+  parts: List<Glyphs> = if sub is some(glyphs) { [main, glyphs] } else { [main] }
+  written = parts.map(part => part.map(glyph => glyph.source).join("")).join("!")
+  kind = each(Kind.all)
+  mark = "\{{kind.keyword}:{written}}"
+  if parts.all(part => part.any(glyph => glyph.is_seen)) {
+    expect parse_word(mark) == [Piece.mark(IndexMark { kind, written })]
+  } else {
+    expect parse("a\nb{mark}") fails SyntaxError { line_number: 2, mistake: :empty_term }
+  }
+}
