@@ -19,6 +19,7 @@ None.
 11. In the published book, each `{where:NAME}` prints the first of these that applies: `this page` if
     its label is on the page that the words are printed on, `opposite` if it's on the facing page,
     `overleaf` if it's on the back of this right-hand page, or else `page 12` or `page iv`.
+12. Every term and subterm in the index has something that a reader can see.
 
 ## Other rules that a user would notice
 - Page 1 is a right-hand page. Every chapter, even an empty or last one, takes whole sheets, and a
@@ -64,6 +65,8 @@ None.
   which are in one chapter, and all between. Different terms' spans may overlap.
 - A term or subterm may hold spaces and punctuation. Outer spaces and tabs are dropped, inner runs
   become one space, and the rest is matched exactly.
+- A term or subterm is empty if it has nothing but Unicode spaces, zero-width characters, direction
+  marks and others that show nothing, such as a soft hyphen, a Hangul filler or Braille's blank.
 - These are mistakes, reported with chapter and line: an empty term or subterm, a second `!`, a `{` in
   a term, a mark that isn't closed on its line, a `to` with no open `from`, a `from` that's already
   open or never closed, and `{index}` sharing its line with anything but spaces.

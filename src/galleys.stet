@@ -332,14 +332,20 @@ pub fn Galley.encode(self) -> Text {
   "{checksum_prefix}{reports.digest(body)}\n{body}"
 }
 
-// Returns none if the file is damaged, as it may be after a power cut.
+// Returns none if the file is damaged, as it may be after a power cut, or can't be used any more.
 pub fn decode(file: [u8]) -> Galley? {
   (report, set) = try checked_lines(file)
-  Galley { report: decode_checked<Report>(report), pages: decode_checked<List<Page>>(set) }
+  Galley { report: try usable_report(report), pages: decode_checked<List<Page>>(set) }
 }
 
 // Like `decode`, but saves the time of decoding the pages.
-pub fn decode_report(file: [u8]) -> Report? { decode_checked<Report>((try checked_lines(file)).0) }
+pub fn decode_report(file: [u8]) -> Report? { usable_report((try checked_lines(file)).0) }
+
+// Earlier versions accepted terms that can't be seen. Laying the chapter out again reports them.
+fn usable_report(line: [u8]) -> Report? {
+  report = decode_checked<Report>(line)
+  if report.marks.any(place => place.mark.is_empty()) { none } else { report }
+}
 
 fn checked_lines(file: [u8]) -> ([u8], [u8])? {
   (checksum, some(body)) = file.cut('\n') else return none

@@ -361,8 +361,9 @@ fn parse_index_mark(text: Str) -> IndexMark {
   kind = Kind.all.first_where(kind => kind.keyword == keyword) else fail Mistake.bad_index_mark
   if written.has('{') { fail Mistake.brace_in_term }
   if written.count("!") > 1 { fail Mistake.second_subterm }
-  if written.split('!').any(part => part.trim().is_empty()) { fail Mistake.empty_term }
-  IndexMark { kind, written }
+  mark = IndexMark { kind, written }
+  if mark.is_empty() { fail Mistake.empty_term }
+  mark
 }
 
 fn is_name_character(char: Char) -> Bool {

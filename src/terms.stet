@@ -17,6 +17,19 @@ pub fn IndexMark.term(self) -> Term {
   Term { main: single_spaced(main), sub: sub.map(text => single_spaced(text)) }
 }
 
+// Returns true if its term or its subterm has nothing that a reader can see.
+pub fn IndexMark.is_empty(self) -> Bool {
+  @written.split('!').any(part => part.chars.all(shows_nothing))
+}
+
+// Those that Unicode calls ignorable include direction marks and most zero-width characters. The
+// ranges are the rest of those, and U+2800 is Braille's blank.
+fn shows_nothing(char: Char) -> Bool {
+  char.is_space()
+    or unicode.is_default_ignorable(char)
+    or char is '\u{fff9}'..='\u{fffb}' | '\u{13430}'..='\u{1343f}' | '\u{2800}'
+}
+
 fn single_spaced(text: Str) -> Text { text.words().list().join(" ") }
 
 // A term comes before its subterms, since no subterm is empty.
