@@ -739,3 +739,13 @@ test "a term that can't be seen is empty" with scenarios {
     expect index_lines() == ["vitamin\u{a0}C, 1"]
   })
 }
+
+test "the message for an unknown mark names all those that there are" with scenarios {
+  with_book(() => {
+    write_file("bk/a", each("{floods}\n\nSee \{where floods}.\n", "Rain\{Index:rain} falls.\n"))
+    ran = run_command("index bk")
+    expect ran.exit_code == 1 and ran.stdout == ""
+    marks = `{label:NAME} {page:NAME} {where:NAME} {index:TERM} {index-from:TERM} {index-to:TERM}`
+    for mark in "{marks} \{index} \{\{".words() { expect ran.stderr.contains(mark) }
+  })
+}
