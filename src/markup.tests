@@ -184,3 +184,20 @@ test "a mark is read exactly when its term and subterm each have something to se
     expect parse("a\nb{mark}") fails SyntaxError { line_number: 2, mistake: :empty_term }
   }
 }
+
+test "a message that says what's expected names the mark that was mistyped" {
+  index_marks = Kind.all.map(kind => "\{{kind.keyword}:TERM}")
+  marks: List<Text> = [`{label:NAME}`, `{page:NAME}`, `{where:NAME}`, `{index}`]
+  for meant in marks + index_marks {
+    for at in 1..meant.size {
+      // One character is added, dropped or replaced.
+      for (typo, dropped) in [("X", 0), (" ", 0), ("", 1), ("X", 1), (" ", 1)] {
+        _ = parse("{meant[..at]}{typo}{meant[at + dropped..]}") catch SyntaxError(e) {
+          message = "{e.mistake.message}"
+          if message.starts_with("expected") { expect message.contains(meant) }
+          continue
+        }
+      }
+    }
+  }
+}
