@@ -111,7 +111,10 @@ test "a mistake is reported, and leaves the last book in place" with scenarios {
     (text, message) = each(
       (`End`, `chapters: a: {page:x} has no label in any chapter`),
       (`End{label:x} {label:x}`, `chapters: c: {label:x} is already in c`),
-      ("End\n\{label x}", `chapters: c:2: expected {label:NAME}, {page:NAME}, or {{ for a brace`),
+      (
+        "End\n\{label x}",
+        `chapters: c:2: expected {label:NAME}, {page:NAME}, {where:NAME}, {index:TERM}, {index-from:TERM}, {index-to:TERM}, {index}, or {{ for a brace`,
+      ),
     )
     write_file("bk/c", text)
     ran = run_command("work bk")

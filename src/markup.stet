@@ -17,9 +17,9 @@ pub data Block { style: Style, words: List<Word> }
 pub table Mistake   | message: LogLine {
   not_utf8          | "the text isn't UTF-8"
   control_character | "the text has a control character"
-  bad_mark          | "expected \{label:NAME}, \{page:NAME}, or \{\{ for a brace"
+  bad_mark          | "expected \{label:NAME}, \{page:NAME}, \{where:NAME}, \{index:TERM}, \{index-from:TERM}, \{index-to:TERM}, \{index}, or \{\{ for a brace"
   bad_name          | "a label's name is made of letters, digits, '-', '_' and '.'"
-  bad_index_mark    | "expected \{index:TERM}, \{index-from:TERM} or \{index-to:TERM}"
+  bad_index_mark    | "expected \{index:TERM}, \{index-from:TERM} or \{index-to:TERM}, or \{index} on a line of its own"
   unclosed_mark     | "an index mark has to be closed on its line"
   empty_term        | "an index term or subterm is empty"
   second_subterm    | "an index term can only have one '!'"
