@@ -36,6 +36,13 @@ expect_exit 2 "$PROGRAM" build book
 expect_text book/a.txt 'See page {page:x}.'
 rm book/layout/book.txt
 
+# A link out of the book is refused in one line, which is about the book.
+mv book/b.txt elsewhere.txt
+ln -s ../elsewhere.txt book/b.txt
+expect_exit 2 "$PROGRAM" build book
+echo "chapters: \"book/b.txt\": it's a link that leads out of the book's folder" | diff - err
+rm book/b.txt
+
 echo 'Gone' > book/b.txt
 expect_exit 1 "$PROGRAM" work book
 expect_text err 'has no label'
