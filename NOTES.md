@@ -1,7 +1,14 @@
 # Notes
 
 ## Open questions
-None.
+- Should book.json be held to the same rule as a chapter, so that its link may not leave the book's
+  folder even to come back? The program may not look outside, so it can't always tell such a link from
+  one that stays out. It takes a link to come back if it ends like the path of a file in the book, as
+  `../book/print.json` does, and that leaves two rare cases:
+  - A link to a second link outside, which leads back to a file of another name, is refused.
+  - A link to `../other/print.json`, in a book that has its own print.json, is refused with the
+    runtime's advice on package.stet above the one line. So is a chapter's absolute link to another
+    folder of the book's name, if the book has a file where that link would lead.
 
 ## Rules that must always hold
 1. Every page reference in the published book names the page where its target really falls.
@@ -44,8 +51,10 @@ None.
 - Any narrowing counts toward reserving room, even one from a number that only wandered while the book
   was settling. Each reservation is printed. After any edit, a chapter's counts start again the next
   time that it's laid out. A heading's underline runs under any room that's reserved in it.
-- A chapter is a path below the book's folder, outside layout/, and is listed once. It may be a link,
-  but not one that leads out of that folder.
+- A chapter is a path below the book's folder, outside layout/, and is listed once.
+- A chapter or book.json may be a symbolic link, but not one that leads out of the book's folder, and a
+  chapter can't be reached through such a linked folder. That's refused with exit code 2, and one line
+  that names the file.
 - A chapter is edited if its bytes differ, whatever its modification time.
 - A book that comes out the same isn't written again.
 - `build` uses no more workers than there are chapters. If a helper dies, it says so and carries on.

@@ -11,6 +11,7 @@ import system
 import unix { Process }
 import ./crew
 import ./exchange { Exchange }
+import ./links { LinkError }
 import ./manuscript { BookError }
 import ./worker { Settled, Stream, Worker }
 
@@ -84,6 +85,7 @@ fn main() -> u8 {
         for message in e.messages { Log.line("chapters: {system.unquoted_line(message)}") }
         1
       }
+      LinkError(e) => io.report(2, "chapters: {e}")
       io.Error(e) => io.report(2, "chapters: {e}")
     }
   }

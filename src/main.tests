@@ -189,7 +189,7 @@ test "an edit that's saved before the book is written is never missed" with scen
   with_linked_book(() => {
     _ = work()
     remove_file(book_file)
-    operation = each(1..=90)
+    operation = each(1..=130)
     (_, was_published) = sim.pause_at_file_operation(
       operation,
       1m,
@@ -200,7 +200,7 @@ test "an edit that's saved before the book is written is never missed" with scen
       },
     )
 
-    if operation == 90 { expect was_published is none }  // So no operation was left out.
+    if operation == 130 { expect was_published is none }  // So no operation was left out.
     if was_published != false { _ = work() }
     proofread(published(), linked_chapters(if was_published is none { 0 } else { 8 }), 2)
   })
@@ -542,7 +542,7 @@ test "a mark that's saved before the book is written is never missed" with scena
     write_chapters(indexed_chapters(0))
     _ = work()
     remove_file(book_file)
-    operation = each(1..=90)
+    operation = each(1..=130)
     (listed, was_published) = sim.pause_at_file_operation(
       operation,
       1m,
@@ -553,7 +553,7 @@ test "a mark that's saved before the book is written is never missed" with scena
       },
     )
 
-    if operation == 90 { expect was_published is none }  // So no operation was left out.
+    if operation == 130 { expect was_published is none }  // So no operation was left out.
     if was_published == false {
       expect listed.last() == "t4, 8"
       expect_grown_index()

@@ -2,6 +2,7 @@
 import io
 import json { Json }
 import ./folios { Numerals }
+import ./links
 import ./pages { Columns, Format, Rows }
 import ./reports { Digest }
 
@@ -27,7 +28,9 @@ pub data BookError { messages: List<Text> }
 pub fn layout_folder(book: Path) -> Path { "{book}/layout" }
 
 pub fn read(book: Path) -> Manuscript {
-  contents = json.decode_strict<Contents>(io.read("{book}/book.json")) catch json.Error(e) {
+  path: Path = "{book}/book.json"
+  links.check_contents(book, path)
+  contents = json.decode_strict<Contents>(io.read(path)) catch json.Error(e) {
     fail contents_error("{e}")
   }
 
@@ -52,6 +55,7 @@ pub fn read_chapter(book: Path, name: Str) -> List<u8> {
     "\"{name}\" should be a path below the book's folder, such as part1/cells.txt"
   )
 
+  links.check_chapter(book, name, path)
   if io.is_within(path, layout_folder(book)) {
     fail contents_error("{name} is in the layout folder, where it could be overwritten")
   }

@@ -73,6 +73,15 @@ def the_contents_may_be_named_by_way_of_the_folder_above():
         os.remove("back/book/book.json")
 
 
+def a_chapter_may_be_named_as_the_command_line_names_the_book():
+    write("named/book/book.json", json.dumps({"chapters": ["a"]}))
+    write("named/book/c", "Text")
+    os.symlink("book", "named/alias")
+    os.symlink(os.path.realpath("named") + "/alias/b", "named/book/a")
+    os.symlink(os.path.realpath("named") + "/alias/c", "named/book/b")
+    assert run("work", "alias", "named").returncode == 0
+
+
 def a_link_to_nothing_or_to_itself_is_not_said_to_lead_out():
     write("broken/book.json", json.dumps({"chapters": ["a"]}))
     for target, reason in [("b", "no such file or folder"), ("a", "the path or the operation is invalid")]:
@@ -83,6 +92,7 @@ def a_link_to_nothing_or_to_itself_is_not_said_to_lead_out():
 
 
 the_contents_may_be_named_by_way_of_the_folder_above()
+a_chapter_may_be_named_as_the_command_line_names_the_book()
 a_link_to_nothing_or_to_itself_is_not_said_to_lead_out()
 for seed in range(int(sys.argv[1]) if sys.argv[1:] else 400):
     a_link_is_followed_exactly_when_it_stays_in_the_book(seed)
