@@ -38,7 +38,8 @@
 - A label's name is made of any script's letters, accents, vowel signs and digits, and `-`, `_` and
   `.`. It's matched exactly, so an accent has to be typed the same way each time.
 - A label that's missing or repeated, an unknown `{mark}`, a control character or text that isn't
-  UTF-8 is a mistake. Nothing is published, and the last book stays.
+  UTF-8 is a mistake. Nothing is published, and the last book stays. The message for an unknown mark
+  names all those that there are.
 - A chapter's lines end in LF or CR LF. A lone CR or a form feed counts as a space.
 - Runs of spaces, tabs and line ends become one space. Lines are ragged right and never hyphenated,
   but a word that's wider than the page is cut. A label in such a word stays with the character before
@@ -66,6 +67,8 @@
 - Each one takes just the room of its own words, whatever others to the same label print. If it keeps
   flipping, as when its words push it on to a page where it needs shorter ones, it alone gets reserved
   room, as a page number does.
+- A book of like entries or like chapters settles in time that grows with its length, even if each
+  reference's words decide the next one's. Ordinary books pay nothing for that, in time or in room.
 - It may stand wherever `{page:NAME}` may, and has the same mistakes. A missing label is reported once
   for each chapter and kind of reference, as `{page:NAME}` or `{where:NAME}`.
 
@@ -86,8 +89,8 @@
 - Subterms follow their term, indented two spaces. A term with no pages of its own prints bare, and
   stays with its first subterm as a heading does with its text.
 - Terms, and each term's subterms, are sorted character by character in Unicode order, ignoring case
-  and accents. Ties go by the exact text. Vowel signs aren't accents, and `ø` and `ß` are letters of
-  their own, which come after `z`.
+  and accents. Ties go by the exact text. Arabic vowel signs are ignored, as accents are, but those of
+  Indic scripts aren't. `ø` and `ß` are letters of their own, which come after `z`.
 - Long entries wrap at spaces, with further lines indented four. A word that's too wide starts a new
   line and is cut, with its comma. Page numbers never are: such a range breaks after its hyphen.
 - An edit that changes the entries updates the index in the same run. One that changes no entry is no

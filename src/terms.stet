@@ -48,7 +48,7 @@ fn plain(text: Str) -> Text {
   unicode.nfc(unicode.fold_simple(letters))
 }
 
-// An accent goes on any script's letters. A vowel sign has a script of its own.
+// An accent goes on any script's letters. A vowel sign has a script of its own, except in Arabic.
 fn is_accent(char: Char) -> Bool {
   unicode.category(char) is :nonspacing_mark and unicode.script(char) is :inherited
 }

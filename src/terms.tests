@@ -22,6 +22,7 @@ test "terms are sorted character by character, ignoring case and accents" {
 }
 
 test "a vowel sign isn't an accent" { expect is_in_order(["कल", "कुक", "केक"]) }
+test "but an Arabic one is ignored" { expect is_in_order(["كبير", "كَتب", "كثير"]) }
 
 test "ties go by the exact text, and each term is followed by its own subterms" {
   expect is_in_order(["Cote", "Cote!z", "cote", "cote!a", "cote!B", "cote!b", "côte", "cote d'or"])
