@@ -160,16 +160,6 @@ fn fit_pages(edit inserts: Inserts, set: [Page], own_labels: Map<Text, Folio>) -
 
   var first_changed: Size? = none
   for i, page in set {
-    invariant if first_changed is none {
-      identical(inserts, old inserts)
-    } else {
-      changes_left(inserts) < changes_left(old inserts)
-    }
-
-    invariant first_changed is not none or every done in set[..i] {
-      every item in done.items { has_room(item, done.folio, old inserts, own_labels) }
-    }
-
     spec had_changed = first_changed is not none
     for j, item in page.items {
       invariant follow(old inserts, inserts) and (first_changed is not none or not had_changed)

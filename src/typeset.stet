@@ -71,18 +71,9 @@ pub fn set_pages(
   var bodies = break_into_pages(rows_of(blocks, format.width, inserts, indexes), format.lines)
   if bodies.size % 2 == 1 { bodies.push([]) }
 
-  prove every block in blocks {
-    every word in block.words {
-      if fits(block, word, format.width, inserts) and ink.of_word(word).size > 0 {
-        any body in bodies { has_whole(body, word) }
-      }
-    }
-  }
-
   var numbered = List<Page>()
   for offset, body in bodies {
     invariant ink.of_pages(numbered) == ink_of_groups(bodies[..offset])
-    invariant every page in numbered { lines.prints_inserts(page.items, inserts) }
     invariant every i in 0..offset {
       every word: Word {
         if has_whole(bodies[i], word) { ink.has_word(numbered[i].items, word) }

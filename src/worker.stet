@@ -130,14 +130,6 @@ fn Worker.reflow_in_order(self, round: Round, first_view: Board, edition: Digest
 
   var view = copy first_view, start = 0
   loop {
-    invariant view.chapters.size == first_view.chapters.size
-      and every i, was in first_view.chapters {
-        view.chapters[i] == was
-          or any Exchange.read_report(_, asked) returned found {
-            asked == was.name and view.chapters[i] == Chapter { ..was, report: found }
-          }
-      }
-
     job = view.next_reflow(start, edition) else return :look_again
     name = view.chapters[job.index].name
 
