@@ -67,8 +67,8 @@
 - Each one takes just the room of its own words, whatever others to the same label print. If it keeps
   flipping, as when its words push it on to a page where it needs shorter ones, it alone gets reserved
   room, as a page number does.
-- A book of like entries or like chapters settles in time that grows with its length, even if each
-  reference's words decide the next one's. Ordinary books pay nothing for that, in time or in room.
+- A book of like entries or like chapters that point to their neighbors settles in time that's about
+  in proportion to its length. That mustn't make ordinary books slower, or give them more reserved room.
 - It may stand wherever `{page:NAME}` may, and has the same mistakes. A missing label is reported once
   for each chapter and kind of reference, as `{page:NAME}` or `{where:NAME}`.
 

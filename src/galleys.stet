@@ -191,7 +191,8 @@ pub fn lay_out(view: Board, index: Size, source: [u8], edition: Digest) -> Galle
     set = typeset.set_pages(blocks, chapter.format, first_page, inserts, fitting.indexes)
     setting_count += 1
     if refitting.refit(edit inserts, set) {
-      if setting_count >= usual_settings {
+      // It doesn't help if the labels that move are far ahead, so it isn't done every time.
+      if setting_count % usual_settings == 0 {
         refitting.refit_in_order(edit inserts, blocks, chapter.format, fitting.indexes, set)
       }
 
