@@ -712,6 +712,7 @@ fn write_cards() -> List<Text> {
 }
 
 test "workers that race, or are killed, settle chapters that each decide the next" with scenarios {
+  set_time_limit(120s)
   with_book(() => {
     texts = write_cards()
     runs = simulate(only: [:process_crash], () => run_workers(2))
