@@ -158,6 +158,38 @@ fn run_workers(count: Int) -> List<CommandResult> {
   tasks.map_index(count, _ => run_command("work bk"))
 }
 
+// Settles the book with two workers that race, and that may be killed at any point. Returns the
+// runs of those that survived.
+fn work_despite_kills() -> List<CommandResult> {
+  runs = simulate(only: [:process_crash], () => run_workers(2))
+  survivors = runs.filter(ran => ran.exit_code != 137)
+  expect survivors.all(ran => ran.exit_code == 0)
+  if survivors.is_empty() { _ = work() }  // The simulation may kill both.
+  survivors
+}
+
+// When an edit was saved. It's not saved at all if the run was over by then.
+type Saved = before_publishing | after_publishing | not_at_all
+
+// Has `command` publish a settled book again, and saves `text` as that chapter meanwhile. The test
+// is repeated with the edit just before each of the command's file operations.
+fn edit_during(
+  command: concurrent fn() -> List<Text>,
+  chapter: Str,
+  text: Str,
+) -> (List<Text>, Saved) {
+  _ = work()
+  remove_file(book_file)
+  operation = each(1..=130)
+  (printed, saved) = sim.pause_at_file_operation(operation, 1m, command, _ => {
+    write_file("bk/{chapter}", text)
+    if read_file(book_file) is none { Saved.before_publishing } else { Saved.after_publishing }
+  })
+
+  if operation == 130 { expect saved is none }  // So no operation was left out.
+  (printed, saved else :not_at_all)
+}
+
 test "workers that race all agree, and just one of them publishes" with scenarios {
   with_linked_book(() => {
     runs = simulate(only: [], () => run_workers(3))
@@ -187,31 +219,15 @@ test "a reference that flips between chapters settles, whoever lays them out" wi
 
 test "an edit that's saved before the book is written is never missed" with scenarios {
   with_linked_book(() => {
-    _ = work()
-    remove_file(book_file)
-    operation = each(1..=130)
-    (_, was_published) = sim.pause_at_file_operation(
-      operation,
-      1m,
-      () => work(),
-      _ => {
-        write_file("bk/a", linked_chapters(8)[0])
-        read_file(book_file) is not none
-      },
-    )
-
-    if operation == 130 { expect was_published is none }  // So no operation was left out.
-    if was_published != false { _ = work() }
-    proofread(published(), linked_chapters(if was_published is none { 0 } else { 8 }), 2)
+    (_, saved) = edit_during(work, "a", linked_chapters(8)[0])
+    if saved is not :before_publishing { _ = work() }
+    proofread(published(), linked_chapters(if saved is :not_at_all { 0 } else { 8 }), 2)
   })
 }
 
 test "a worker that's killed at any point leaves its chapter to another" with scenarios {
   with_linked_book(() => {
-    runs = simulate(only: [:process_crash], () => run_workers(2))
-    survivors = runs.filter(ran => ran.exit_code != 137)
-    expect survivors.all(ran => ran.exit_code == 0)
-    if survivors.is_empty() { _ = work() }  // The simulation may kill both.
+    _ = work_despite_kills()
     proofread(published(), linked_chapters(0), 2)
   })
 }
@@ -529,10 +545,7 @@ test "workers that race, or are killed, never settle on a stale index" with scen
     write_chapters(indexed_chapters(0))
     _ = work()
     write_chapters(indexed_chapters(5))
-    runs = simulate(only: [:process_crash], () => run_workers(2))
-    survivors = runs.filter(ran => ran.exit_code != 137)
-    expect survivors.all(ran => ran.exit_code == 0)
-    if survivors.is_empty() { _ = work() }
+    _ = work_despite_kills()
     expect_grown_index()
   })
 }
@@ -540,21 +553,8 @@ test "workers that race, or are killed, never settle on a stale index" with scen
 test "a mark that's saved before the book is written is never missed" with scenarios {
   with_linked_book(() => {
     write_chapters(indexed_chapters(0))
-    _ = work()
-    remove_file(book_file)
-    operation = each(1..=130)
-    (listed, was_published) = sim.pause_at_file_operation(
-      operation,
-      1m,
-      () => index_lines(),
-      _ => {
-        write_file("bk/c", indexed_chapters(5)[2])
-        read_file(book_file) is not none
-      },
-    )
-
-    if operation == 130 { expect was_published is none }  // So no operation was left out.
-    if was_published == false {
+    (listed, saved) = edit_during(index_lines, "c", indexed_chapters(5)[2])
+    if saved is :before_publishing {
       expect listed.last() == "t4, 8"
       expect_grown_index()
     }
@@ -688,10 +688,7 @@ test "workers that race, or are killed, never leave a \{where:NAME} stale" with 
     _ = work()
     proofread(published(), pointing_chapters(0), 2)
     write_chapters(pointing_chapters(4))
-    runs = simulate(only: [:process_crash], () => run_workers(2))
-    survivors = runs.filter(ran => ran.exit_code != 137)
-    expect survivors.all(ran => ran.exit_code == 0)
-    if survivors.is_empty() { _ = work() }
+    _ = work_despite_kills()
     proofread(published(), pointing_chapters(4), 2)
   })
 }
@@ -715,10 +712,7 @@ test "workers that race, or are killed, settle chapters that each decide the nex
   set_time_limit(120s)
   with_book(() => {
     texts = write_cards()
-    runs = simulate(only: [:process_crash], () => run_workers(2))
-    survivors = runs.filter(ran => ran.exit_code != 137)
-    expect survivors.all(ran => ran.exit_code == 0 and not ran.stdout.contains("kept flipping"))
-    if survivors.is_empty() { _ = work() }
+    expect work_despite_kills().all(ran => not ran.stdout.contains("kept flipping"))
     proofread(published(), texts)
     expect published().count("opposite") == texts.size - 1
   })
