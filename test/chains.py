@@ -4,39 +4,25 @@
 A book is compared with its twin, which has `page {page:NAME}` instead, so that the machine's speed
 doesn't matter. Each book is proofread too.
 """
-import json
-import os
 import random
 import re
 import resource
 import shutil
-import subprocess
 
-PROGRAM = os.environ["PROGRAM"]
-
-
-def write_book(folder, texts, **page_size):
-    os.makedirs(folder, exist_ok=True)
-    names = [f"{i}.txt" for i in range(len(texts))]
-    with open(f"{folder}/book.json", "w") as file:
-        json.dump({"chapters": names, **page_size}, file)
-    for name, text in zip(names, texts):
-        with open(f"{folder}/{name}", "w") as file:
-            file.write(text)
+from books import read_pages, run, write_book
 
 
-def run(*arguments):
+def timed_run(*arguments):
     """Returns the finished process, and the processor time that it took."""
     before = sum(resource.getrusage(resource.RUSAGE_CHILDREN)[:2])
-    ran = subprocess.run([PROGRAM, *arguments], capture_output=True, text=True, check=True, timeout=120)
+    ran = run(*arguments)
     return ran, sum(resource.getrusage(resource.RUSAGE_CHILDREN)[:2]) - before
 
 
 def proofread(folder, texts):
     """Reads the book beside its sources, in which each {where:NAME} is a word of its own."""
-    with open(f"{folder}/layout/book.txt") as file:
-        pages = [page.split()[:-1] for page in file.read().replace("(no entries)", "").split("\f")]
-    printed = ((number, word) for number, page in enumerate(pages, 1) for word in page if word.strip("-="))
+    rows = ((page.number, row) for page in read_pages(folder) for row in page.rows if row != "(no entries)")
+    printed = ((number, word) for number, row in rows for word in row.split() if word.strip("-="))
     page_of, references = {}, []
     for written in re.sub(r"(?m)^##? |\{index:.*?\}|^\{index\}$", "", "\n".join(texts)).split():
         here, word = next(printed)
@@ -57,8 +43,8 @@ def settle_chapter(folder, text, **page_size):
     """Returns the index."""
     write_book(f"{folder}-twin", [text.replace("{where:", "page {page:")], **page_size)
     write_book(folder, [text], **page_size)
-    _, twin_seconds = run("index", f"{folder}-twin")
-    ran, seconds = run("index", folder)
+    _, twin_seconds = timed_run("index", f"{folder}-twin")
+    ran, seconds = timed_run("index", folder)
     assert seconds < 25 * twin_seconds, f"{folder} took {seconds:.2f} s, and its twin {twin_seconds:.2f} s"
     proofread(folder, [text])
     return ran.stdout
@@ -92,8 +78,8 @@ def settle_chapters(folder, texts, command, **page_size):
     shutil.rmtree(f"{folder}-twin", ignore_errors=True)
     write_book(f"{folder}-twin", [text.replace("{where:", "page {page:") for text in texts], **page_size)
     write_book(folder, texts, **page_size)
-    _, twin_seconds = run(*command, f"{folder}-twin")
-    ran, seconds = run(*command, folder)
+    _, twin_seconds = timed_run(*command, f"{folder}-twin")
+    ran, seconds = timed_run(*command, folder)
     layouts = (ran.stdout + ran.stderr).count("laid out")
     assert layouts <= 15 * len(texts), f"{folder} took {layouts} layouts for {len(texts)} chapters"
     assert seconds < 25 * twin_seconds, f"{folder} took {seconds:.2f} s, and its twin {twin_seconds:.2f} s"

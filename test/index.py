@@ -5,29 +5,25 @@ Each mark is on a word of its own, such as M17, so its page can be found in prin
 if any, is the number of small books, and the second is the number of chapters in the large one.
 """
 import collections
-import json
-import os
 import random
 import re
-import subprocess
 import sys
 import unicodedata
 
-PROGRAM = os.environ["PROGRAM"]
+from books import read_pages, run, write_book
 
 
 class Book:
     def __init__(self, folder, seed, terms):
         self.folder, self.rng, self.terms = folder, random.Random(seed), terms
         self.word_count, self.texts, self.spans = 0, {}, {}
-        os.mkdir(folder)
 
     def marked_word(self, keyword, term):
         self.word_count += 1
         name = f"M{self.word_count}"
         return name, f"{name}{{{keyword}:{' ! '.join(term)}}}{{label:{name}}}"
 
-    def write_chapter(self, name, paragraph_count, most_words, index_count):
+    def draft_chapter(self, position, paragraph_count, most_words, index_count):
         rng, paragraphs, spans, open_spans = self.rng, [], [], {}
         for _ in range(paragraph_count):
             words = ["w" * rng.randrange(1, 10) for _ in range(rng.randrange(most_words))]
@@ -47,29 +43,18 @@ class Book:
             paragraphs.append(text)
         for _ in range(index_count):
             paragraphs.insert(rng.randrange(len(paragraphs) + 1), "BEGIN\n{index}\nEND")
-        self.texts[name], self.spans[name] = "\n\n".join(paragraphs), spans
-        with open(f"{self.folder}/{name}", "w", encoding="utf-8") as file:
-            file.write(self.texts[name])
+        self.texts[position], self.spans[position] = "\n\n".join(paragraphs), spans
 
-    def write_contents(self, front_count, **page_size):
-        names = list(self.texts)
-        with open(f"{self.folder}/book.json", "w") as file:
-            json.dump({"front": names[:front_count], "chapters": names[front_count:], **page_size}, file)
-
-    def run(self, *arguments):
-        command = [PROGRAM, *arguments, self.folder]
-        return subprocess.run(command, capture_output=True, encoding="utf-8", check=True, timeout=120).stdout
+    def build(self, front_count, **page_size):
+        write_book(self.folder, list(self.texts.values()), front_count, **page_size)
+        return run("build", self.folder).stdout
 
     def proofread(self):
         """Returns the number of pages."""
-        feet, page_of, rows = [], {}, []
-        with open(f"{self.folder}/layout/book.txt", encoding="utf-8") as file:
-            for number, page in enumerate(file.read().split("\f")):
-                *body, foot = page.splitlines()
-                feet.append(foot.strip())
-                rows += filter(None, body)
-                page_of.update((word, number) for word in page.split())
-        text = "\n".join(rows)
+        pages = read_pages(self.folder)
+        feet = {page.number: page.foot for page in pages}
+        page_of = {word: page.number for page in pages for word in page.words}
+        text = "\n".join(row for page in pages for row in page.rows if row)
         assert all(feet[page_of[word]] == cited for word, cited in re.findall(r"(M\d+)@(\w+)", text))
 
         marked = collections.defaultdict(set)
@@ -78,11 +63,11 @@ class Book:
             marked.setdefault(term[:1], set())
         expected = [entry(term, marked[term], feet) for term in sorted(marked, key=sort_key)]
 
-        listed = self.run("index")
+        listed = run("index", self.folder).stdout
         assert re.sub(r"-\n    ", "-", listed).replace("\n    ", " ").splitlines() == expected, self.folder
         index_count = sum(written.count("{index}") for written in self.texts.values())
         assert re.findall(r"BEGIN\n(.*?)END", text, re.DOTALL) == [listed] * index_count, self.folder
-        return len(feet)
+        return len(pages)
 
 
 def sort_key(term):
@@ -107,11 +92,11 @@ def small_books_settle_with_a_true_index_and_again_after_an_edit(count):
     reservations = 0
     for seed in range(count):
         book = Book(f"small{seed}", seed, terms)
-        for names in ["abcd", book.rng.choice("abcd")]:
-            for name in names:
-                book.write_chapter(name, book.rng.randrange(1, 8), 8, book.rng.choice([0, 0, 1, 1, 2]))
-            book.write_contents(seed % 5, width=20 + seed % 3, lines=4 + seed % 4)
-            reservations += book.run("build").count("{index} kept flipping")
+        for positions in [range(4), [book.rng.randrange(4)]]:
+            for position in positions:
+                book.draft_chapter(position, book.rng.randrange(1, 8), 8, book.rng.choice([0, 0, 1, 1, 2]))
+            news = book.build(seed % 5, width=20 + seed % 3, lines=4 + seed % 4)
+            reservations += news.count("{index} kept flipping")
             book.proofread()
     assert reservations > 0, "no index flipped"
 
@@ -120,9 +105,8 @@ def a_textbook_has_a_true_index_at_each_end(chapter_count):
     terms = [(f"term {i}",) for i in range(1500)] + [(f"term {i * 7}", f"part {j}") for i in range(300) for j in range(3)]
     book = Book("large", 1, terms)
     for i in range(chapter_count):
-        book.write_chapter(f"{i}.txt", 160, 110, int(i in (0, chapter_count - 1)))
-    book.write_contents(2)
-    book.run("build")
+        book.draft_chapter(i, 160, 110, int(i in (0, chapter_count - 1)))
+    book.build(2)
     assert book.proofread() >= 30 * chapter_count and book.word_count >= 333 * chapter_count
 
 

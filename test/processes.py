@@ -5,14 +5,13 @@ The first argument, if any, is the number of chapters in the large book.
 """
 import fcntl
 import glob
-import json
 import os
 import random
-import subprocess
 import sys
 import time
 
-PROGRAM = os.environ["PROGRAM"]
+from books import finish, read, read_pages, start, write, write_book
+
 ROMAN = [(100, "c"), (90, "xc"), (50, "l"), (40, "xl"), (10, "x"), (9, "ix"), (5, "v"), (4, "iv"), (1, "i")]
 
 
@@ -23,114 +22,104 @@ def roman(number):
     return ""
 
 
-def write_book(folder, chapter_count, paragraph_count, **page_size):
+def write_random_book(folder, chapter_count, paragraph_count, **page_size):
     """Each paragraph has a label, as NAME={label:NAME}, and a reference, as NAME@{page:NAME}."""
     rng = random.Random(1)
     vocabulary = ["w" * size for size in range(1, 11)]
-    os.mkdir(folder)
-    names = [f"{i}.txt" for i in range(chapter_count)]
-    for i, name in enumerate(names):
-        with open(f"{folder}/{name}", "w") as file:
-            file.write("START\n\n")
-            for j in range(paragraph_count):
-                words = rng.choices(vocabulary, k=rng.randrange(20, 140))
-                cited = f"L{rng.randrange(chapter_count)}.{rng.randrange(paragraph_count)}"
-                for mark in [f"L{i}.{j}={{label:L{i}.{j}}}", f"{cited}@{{page:{cited}}}"]:
-                    words.insert(rng.randrange(len(words)), mark)
-                file.write(" ".join(words) + "\n\n")
-    with open(f"{folder}/book.json", "w") as file:
-        json.dump({"front": names[:2], "chapters": names[2:], **page_size}, file)
-    return names
+
+    def paragraph(label):
+        words = rng.choices(vocabulary, k=rng.randrange(20, 140))
+        cited = f"L{rng.randrange(chapter_count)}.{rng.randrange(paragraph_count)}"
+        for tagged in [f"{label}={{label:{label}}}", f"{cited}@{{page:{cited}}}"]:
+            words.insert(rng.randrange(len(words)), tagged)
+        return " ".join(words) + "\n\n"
+
+    chapters = [[paragraph(f"L{i}.{j}") for j in range(paragraph_count)] for i in range(chapter_count)]
+    texts = ["START\n\n" + "".join(paragraphs) for paragraphs in chapters]
+    return write_book(folder, texts, front_count=2, **page_size)
 
 
-def proofread(folder, names):
+def proofread(folder, paths):
     printed, folio_of, started = [], {}, 0
-    for index, page in enumerate(open(f"{folder}/layout/book.txt").read().split("\f")):
-        *words, folio = page.split()
+    for number, _, words, foot in read_pages(folder):
         if "START" in words:
-            assert words[0] == "START" and index % 2 == 0, f"a chapter starts on page {index + 1}"
+            assert words[0] == "START" and number % 2 == 1, f"a chapter starts on page {number}"
             started += 1
-        assert folio == (roman(index + 1) if started <= 2 else str(index + 1)), folio
-        folio_of.update((word[:-1], folio) for word in words if word.endswith("="))
+        assert foot == (roman(number) if started <= 2 else str(number)), foot
+        folio_of.update((word[:-1], foot) for word in words if word.endswith("="))
         printed += words
 
     def as_printed(word):
-        text, _, mark = word.partition("{")
-        return text + folio_of[text[:-1]] if mark.startswith("page:") else text
+        text, _, tag = word.partition("{")
+        return text + folio_of[text[:-1]] if tag.startswith("page:") else text
 
-    written = [as_printed(word) for name in names for word in open(f"{folder}/{name}").read().split()]
+    written = [as_printed(word) for path in paths for word in read(path).split()]
     assert printed == written, "the book isn't what was written"
 
 
-def start(*arguments):
-    return subprocess.Popen([PROGRAM, *arguments], stdout=subprocess.PIPE, text=True)
-
-
-def finish(process):
-    output, _ = process.communicate(timeout=600)
-    assert process.returncode == 0 and "settled: " in output, output
+def settle(worker):
+    """Waits for the worker to say that the book has settled, and returns all that it printed."""
+    output = finish(worker).stdout
+    assert "settled: " in output, output
     return output
 
 
 def nothing_settles_while_another_worker_is_in_a_round():
-    names = write_book("held", 4, 5)
-    finish(start("work", "held"))
+    paths = write_random_book("held", 4, 5)
+    settle(start("work", "held"))
     os.remove("held/layout/book.txt")
     with open("held/layout/gate") as gate:
         fcntl.flock(gate, fcntl.LOCK_SH)
         worker = start("work", "held")
         time.sleep(0.5)
         assert worker.poll() is None and not os.path.exists("held/layout/book.txt")
-        with open("held/0.txt", "a") as file:
-            file.write("late " * 3000)
-    finish(worker)
-    proofread("held", names)
+        write(paths[0], "late " * 3000, mode="a")
+    settle(worker)
+    proofread("held", paths)
 
 
 def a_claimed_chapter_is_left_until_it_is_released():
-    names = write_book("claimed", 4, 5)
-    finish(start("work", "claimed"))
-    for name in names[:2]:
-        with open(f"claimed/{name}", "a") as file:
-            file.write("more")
+    paths = write_random_book("claimed", 4, 5)
+    settle(start("work", "claimed"))
+    for path in paths[:2]:
+        write(path, "more", mode="a")
     with open(glob.glob("claimed/layout/claims/*-0.txt")[0]) as claim:
         fcntl.flock(claim, fcntl.LOCK_EX)
         worker = start("work", "claimed")
         assert "laid out 1.txt" in worker.stdout.readline()
         time.sleep(0.3)
         assert worker.poll() is None
-    finish(worker)
-    proofread("claimed", names)
+    settle(worker)
+    proofread("claimed", paths)
 
 
 def the_last_worker_finishes_what_the_killed_ones_left():
-    names = write_book("killed", 30, 40)
+    paths = write_random_book("killed", 30, 40)
     workers = [start("work", "killed") for _ in range(6)]
     for worker in workers[1:]:
         worker.stdout.readline()
         worker.kill()
         worker.communicate()
-    finish(workers[0])
-    proofread("killed", names)
+    settle(workers[0])
+    proofread("killed", paths)
 
 
 def a_large_book_is_shared_out_and_published_once(chapter_count):
-    names = write_book("large", chapter_count, 100)
-    output = finish(start("build", "large", "--workers", "4"))
+    paths = write_random_book("large", chapter_count, 100)
+    output = settle(start("build", "large", "--workers", "4"))
     assert output.count("(it's new)") == chapter_count and output.count("published") == 1
     assert len({line.split(":")[0] for line in output.splitlines() if "laid out" in line}) > 1
-    proofread("large", names)
-    assert "laid out" not in finish(start("build", "large"))
+    proofread("large", paths)
+    assert "laid out" not in settle(start("build", "large"))
 
 
 def a_book_of_very_many_pages_is_printed_whole_and_brought_up_to_date():
-    names = write_book("long", 800, 20, width=20, lines=4)
-    finish(start("build", "long"))
-    with open(f"long/{names[-1]}", "a") as file:
-        file.write("late")
-    finish(start("build", "long"))
-    assert open("long/layout/book.txt").read().count("\f") > 100_000
-    proofread("long", names)
+    paths = write_random_book("long", 800, 20, width=20, lines=4)
+    settle(start("build", "long"))
+    write(paths[-1], "late", mode="a")
+    settle(start("build", "long"))
+    assert len(read_pages("long")) > 100_001
+    proofread("long", paths)
 
 
 nothing_settles_while_another_worker_is_in_a_round()
