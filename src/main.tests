@@ -4,9 +4,14 @@ import sim
 import tasks
 import server/scenarios { CommandResult, read_file, remove_file, run_command, write_file }
 import ./proofreader { citation, target }
+import ./reports
 import ./samples { filler }
 
 pub const book_file = "bk/layout/book.txt"
+
+pub fn galley_file(chapter: Str) -> Text {
+  "bk/layout/galleys/{reports.digest(chapter).first_bytes(16)}-{chapter}"
+}
 
 pub fn write_contents(lists: Str) {
   write_file("bk/book.json", "\{\"width\": 20, \"lines\": 4, {lists}}")

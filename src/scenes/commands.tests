@@ -1,8 +1,11 @@
 // What each command does and prints.
 import server/scenarios { read_file, run_command, write_file }
-import /src/main { book_file, published, with_book, work, write_contents }
+import /src/main { book_file, galley_file, index_lines, published, with_book, work, write_contents }
 import /src/proofreader { citation, proofread, target }
-import /src/samples { filler }
+import /src/samples { filler, flipping_text }
+
+// An earlier version of the program saved this, for a chapter with every kind of tag.
+const saved_galley: [u8] = embed "saved.galley"
 
 test "one worker lays out, corrects and publishes a book" with scenarios {
   with_book(() => {
@@ -37,6 +40,36 @@ test "only stale chapters are laid out again" with scenarios {
       "published the book",
     ]
     expect published().starts_with("Go to 7.")
+  })
+}
+
+test "a book that an earlier version has settled isn't laid out again" with scenarios {
+  with_book(() => {
+    write_contents(`"chapters": ["a"]`)
+    write_file("bk/a", "a\{label:x}\{index:b} \{page:x} \{where:x}\n\{index}\n")
+    write_file(galley_file("a"), saved_galley)
+    expect work() == ["published the book", "settled: 1 chapter on 2 pages, in {book_file}"]
+    expect published().starts_with("a 1 this page\n\nb, 1\n")
+  })
+}
+
+test "a new width lays the book out again, and gives back its reserved room" with scenarios {
+  with_book(() => {
+    write_contents(`"front": ["a"], "chapters": ["b"]`)
+    write_file("bk/a", "{flipping_text().trim_end()}\{index:target}\n")
+    write_file("bk/b", "Floods\{label:y}\n{filler(2)}Look back to \{where:y}\{index:back}\n")
+    expect index_lines() == ["back, 12", "target, ix"]
+    expect run_command("build bk").stdout.lines() == [
+      `a: {page:x} kept flipping, so 4 columns are reserved for ix`,
+      `b: {where:y} kept flipping, so 9 columns are reserved for page 11`,
+      "settled: 2 chapters on 12 pages, in {book_file}",
+    ]
+
+    write_file("bk/book.json", `{"width": 30, "lines": 4, "front": ["a"], "chapters": ["b"]}`)
+    ran = run_command("index bk")
+    expect ran.exit_code == 0 and ran.stdout == "back, 9\ntarget, viii\n"
+    expect ran.stderr.contains("its format changed")
+    expect run_command("build bk").stdout == "settled: 2 chapters on 10 pages, in {book_file}\n"
   })
 }
 

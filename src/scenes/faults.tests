@@ -1,11 +1,10 @@
 // Workers that race or are killed, edits that are saved meanwhile, and failing disks.
 import server/scenarios { read_file, run_command, write_file }
 import /src/main {
-  edit_during, linked_chapters, published, run_workers, with_linked_book, work, work_despite_kills,
-  write_chapters,
+  edit_during, galley_file, linked_chapters, published, run_workers, with_linked_book, work,
+  work_despite_kills, write_chapters,
 }
 import /src/proofreader { proofread }
-import /src/reports
 
 test "workers that race all agree, and just one of them publishes" with scenarios {
   with_linked_book(() => {
@@ -58,7 +57,7 @@ test "whatever fails, the book is the old or the new, and the next run finishes"
 test "a galley that's damaged or lost is made again" with scenarios {
   with_linked_book(() => {
     _ = work()
-    galley = "bk/layout/galleys/{reports.digest("b").first_bytes(16)}-b"
+    galley = galley_file("b")
     saved = read_file(galley) else panic("it was posted")
     write_file(galley, each("", saved.first_bytes(saved.size - 9), saved.replace("START", "SMART")))
     expect work()[0] == "laid out b on 2 pages (it's new)"

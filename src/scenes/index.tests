@@ -102,6 +102,18 @@ test "an index in the front matter lists the pages that it has pushed" with scen
   })
 }
 
+test "Braille's blank is a word for a mark to go with, and a zero-width space isn't"
+    with scenarios {
+  with_book(() => {
+    write_contents(`"chapters": ["a"]`)
+    write_file(
+      "bk/a",
+      "{filler(3)}{"x".repeat(18)} \{index:braille}\u{2800} \{index:zero-width}\u{200b} next\n",
+    )
+    expect index_lines() == ["braille, 1", "zero-width, 2"]
+  })
+}
+
 test "an index with no marks says so" with scenarios {
   with_book(() => {
     write_file("bk/book.json", `{"chapters": ["a"]}`)
@@ -141,6 +153,16 @@ test "an index that keeps flipping keeps its greatest length, whoever lays it ou
 
     ran = run_command("index bk")
     expect ran.stdout == "sedimentologist, ix\n" and ran.stderr.starts_with(note)
+  })
+}
+
+test "index reports the room that's reserved, and doesn't print it" with scenarios {
+  with_book(() => {
+    write_contents(`"front": ["a"]`)
+    write_file("bk/a", flipping_index())
+    ran = run_command("index bk")
+    expect ran.exit_code == 0 and ran.stdout == "sedimentologist, ix\n"
+    expect ran.stderr.contains(`{index} kept flipping, so 2 lines are reserved for 1`)
   })
 }
 

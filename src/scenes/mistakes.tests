@@ -70,6 +70,17 @@ test "a mistake in a \{where:NAME} is reported, and nothing is published" with s
   })
 }
 
+test "a label that's in two chapters is reported, even beside a \{where:NAME}" with scenarios {
+  with_book(() => {
+    write_file("bk/book.json", `{"chapters": ["a", "b"]}`)
+    write_file("bk/a", "Floods\{label:floods} come, see \{where:floods}.\n")
+    write_file("bk/b", "Floods\{label:floods} go.\n")
+    ran = run_command("index bk")
+    expect ran.exit_code == 1 and ran.stdout == ""
+    expect ran.stderr.lines().last() == `chapters: b: {label:floods} is already in a`
+  })
+}
+
 test "index reports a mistake in a mark with its chapter and line, and prints nothing"
     with scenarios {
   with_book(() => {
@@ -93,6 +104,7 @@ test "a term that can't be seen is empty" with scenarios {
   with_book(() => {
     (text, line) = each(
       ("Rain falls.\n\nRivers\{index:\u{a0}} rise.\n", 3),
+      ("Rain falls.\nRivers\{index:\u{2800}} rise.\n", 2),
       (
         "Rain falls.\nRivers\{index-from:river! \u{200b}\u{200e}} rise.\{index-to:river! \u{200b}\u{200e}}\n",
         2,
