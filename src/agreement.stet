@@ -131,7 +131,7 @@ proof fn references_print_what_the_board_says(view: Board, chapters: [List<Page>
     every page in chapter {
       every item in page.items {
         if item is :reference(reference) {
-          reference.folio is not none and view.folio_of(reference.label) == reference.folio
+          reference.folio is not none and view.folio_of(reference.citation.label) == reference.folio
         }
       }
     }

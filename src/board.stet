@@ -3,7 +3,7 @@
 import ./folios { Folio }
 import ./indexing { Entry, Sighting }
 import ./pages { Format }
-import ./reports { Assumption, Digest, Report }
+import ./reports { Digest, Report }
 
 // `source` and `format` are what the author asks for now. The report may be about older ones.
 pub data Chapter { name: Text, source: Digest, format: Format, report: Report? }
@@ -68,7 +68,9 @@ pub spec fn is_current(board: Board, index: Int) -> Bool {
     and report.format == board.chapters[index].format
     and report.first_page == board.first_pages[index]
     and (report.entries is none or report.entries == board.entries)
-    and every assumed in report.assumptions { assumed.folio == board.folio_of(assumed.label) }
+    and every assumed in report.assumptions {
+      assumed.reference.folio == board.folio_of(assumed.reference.citation.label)
+    }
 }
 
 fn Chapter.length(self) -> Size {
@@ -168,10 +170,11 @@ fn Board.staleness(self, index: Size) -> Reason? {
   if report.format != chapter.format { return :reformatted }
   if report.first_page != @first_pages[index] { return :moved }
   if report.entries is some(listed) and listed != @entries { return :entries_changed }
-  wrong =
-    try report.assumptions.first_where(assumed => { assumed.folio != @folio_of(assumed.label) })
+  wrong = try report.assumptions.first_where(assumed => {
+    assumed.reference.folio != @folio_of(assumed.reference.citation.label)
+  })
 
-  :target_moved(wrong.label)
+  :target_moved(wrong.reference.citation.label)
 }
 
 // Returns the chapters to lay out next. There are none once all the reports agree.
@@ -224,7 +227,8 @@ fn Board.keeps_its_slots(self, index: Size, edition: Digest) -> Bool {
   shift = @first_pages[index] - report.first_page
   report.assumptions.all(assumed => {
     printed_on = assumed.printed_on.map(here => Folio { ..here, number: here.number + shift })
-    printed = Assumption { ..assumed, folio: @folio_of(assumed.label), printed_on }.printed()
+    printed =
+      assumed.reference.citation.words(@folio_of(assumed.reference.citation.label), printed_on)
     assumed.slot.fitted(printed.size) == assumed.slot
   })
 }
@@ -238,8 +242,8 @@ pub proof fn no_jobs_means_agreement(board: Board) {
         and report.first_page % 2 == 1
         and report.first_page == page_after(board.chapters, i - 1)
         and every assumed in report.assumptions {
-          if assumed.folio is some(folio) {
-            was_set_on(board.chapters, assumed.label, folio.number)
+          if assumed.reference.folio is some(folio) {
+            was_set_on(board.chapters, assumed.reference.citation.label, folio.number)
           }
         }
     }

@@ -1,3 +1,5 @@
+import ./citations { Citation }
+import ./pages { Reference }
 import ./reports { Assumption, MarkPlace, PageCount, Place }
 import ./slots { Slot }
 import ./terms { IndexMark }
@@ -16,12 +18,9 @@ fn reported(first_page: Int, page_count: PageCount) -> Report {
   }
 }
 
-fn assuming(label: Str, number: Int?) -> Assumption {
-  Assumption {
-    label,
-    folio: number.map(n => Folio { number: n, numerals: :arabic }),
-    slot: Slot {},
-  }
+fn assuming(label: Str, number: Int?, serial: Size? = none) -> Assumption {
+  folio = number.map(n => Folio { number: n, numerals: :arabic })
+  Assumption { reference: Reference { citation: Citation { label, serial }, folio }, slot: Slot {} }
 }
 
 fn board_of(posted: [Report?]) -> Board {
@@ -106,8 +105,7 @@ test "a stale chapter only has to be reflowed if a reference needs other room" {
 
 test "a \{where:NAME} that moves along with its label needs no other room" {
   opposite = Assumption {
-    ..assuming("x", 2),
-    serial: 0,
+    ..assuming("x", 2, serial: 0),
     slot: Slot { width: 8 },
     printed_on: Folio { number: 3, numerals: :arabic },
   }

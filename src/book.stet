@@ -25,7 +25,7 @@ pub spec fn has_true_references(set: [Page]) -> Bool {
   every page in set {
     every item in page.items {
       if item is :reference(reference) {
-        reference.folio is some(folio) and has_label_on(set, reference.label, folio)
+        reference.folio is some(folio) and has_label_on(set, reference.citation.label, folio)
       }
     }
   }
@@ -101,7 +101,7 @@ fn references_are_true(set: [Page]) -> Bool {
   for page in set {
     for item in page.items {
       :reference(reference) = item else continue
-      folio = labels.get(reference.label) else return false
+      folio = labels.get(reference.citation.label) else return false
       if reference.folio != folio { return false }
     }
   }

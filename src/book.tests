@@ -1,12 +1,17 @@
+import ./citations { Citation }
 import ./pages { Item, Reference }
 import ./terms { IndexMark }
 
 fn arabic(number: Int) -> Folio { Folio { number, numerals: :arabic } }
 fn page(number: Int, items: [Item] = []) -> Page { Page { folio: arabic(number), items } }
 
+fn reference_to(folio: Folio?, serial: Size? = none) -> Item {
+  :reference(Reference { citation: Citation { label: "x", serial }, folio })
+}
+
 fn citing(folio: Folio?) -> List<List<Page>> {
   [
-    [page(1, [:text("see "), :reference(Reference { label: "x", folio }), :line_end]), page(2)],
+    [page(1, [:text("see "), reference_to(folio), :line_end]), page(2)],
     [page(3), page(4, [:label("x"), :text("here"), :line_end])],
   ]
 }
@@ -20,7 +25,7 @@ test "pages that agree make a book" {
 }
 
 test "a \{where:NAME} prints the words for the page that it's on, and is checked as a number is" {
-  pointer = Item.reference(Reference { label: "x", serial: 0, folio: arabic(4) })
+  pointer = reference_to(arabic(4), serial: 0)
   var set = List.filled_by(6, i => page(i + 1, [pointer, :line_end]))
   set[3].items.push(:label("x"))
   bound = bind([set]) else panic("it was refused")

@@ -1,4 +1,5 @@
 // A reference as the author wrote it: {page:NAME} or {where:NAME}.
+import ./folios { Folio }
 
 // A chapter's {page:NAME}s to one label all print alike, so they're one citation. Each {where:NAME}
 // is a citation of its own, since its words depend on the page that it's on. So it has a `serial`
@@ -9,4 +10,11 @@ pub fn Citation.is_where(self) -> Bool { @serial is not none }
 
 pub fn Citation.written(self) -> Text {
   if @is_where() { "\{where:{@label}}" } else { "\{page:{@label}}" }
+}
+
+// Returns what it prints on the page `here`, if its label is on `target`. Only a {where:NAME} needs
+// to be told where it is.
+pub fn Citation.words(self, target: Folio?, here: Folio? = none) -> Text {
+  if not @is_where() { return target?.text() else "?" }
+  target?.seen_from(here else panic("a \{where:NAME} is on some page")) else "page ?"
 }

@@ -8,7 +8,7 @@ import ./ink
 import ./lines { Insert, Inserts }
 import ./listing { IndexLine }
 import ./markup { Block }
-import ./pages { Page, has_label, number_text }
+import ./pages { Page, Reference, has_label }
 import ./refitting
 import ./reports { Assumption, Digest, MarkPlace, Place, Report }
 import ./rooms { Fitting, Room }
@@ -51,7 +51,8 @@ pub spec fn lists_references(assumptions: [Assumption], set: [Page]) -> Bool {
     every item in page.items {
       if item is :reference(reference) {
         any assumed in assumptions {
-          assumed.label == reference.label and assumed.folio == reference.folio
+          assumed.reference.citation.label == reference.citation.label
+            and assumed.reference.folio == reference.folio
         }
       }
     }
@@ -67,10 +68,10 @@ spec fn cites(blocks: [Block], citation: Citation) -> Bool {
 }
 
 spec fn carries_on(earlier: [Assumption], later: [Assumption]) -> Bool {
-  if earlier.all_distinct(assumed => assumed.citation()) {
+  if earlier.all_distinct(assumed => assumed.reference.citation) {
     every was in earlier {
       every now in later {
-        if now.citation() == was.citation() { slots.may_follow(was.slot, now.slot) }
+        if now.reference.citation == was.reference.citation { slots.may_follow(was.slot, now.slot) }
       }
     }
   }
@@ -102,7 +103,7 @@ pub fn lay_out(view: Board, index: Size, source: [u8], edition: Digest) -> Galle
     result.report.format == view.chapters[index].format
       and result.report.first_page == view.first_pages[index]
       and every assumed in result.report.assumptions {
-        assumed.folio == view.folio_of(assumed.label)
+        assumed.reference.folio == view.folio_of(assumed.reference.citation.label)
       }
   }
 
@@ -117,13 +118,13 @@ pub fn lay_out(view: Board, index: Size, source: [u8], edition: Digest) -> Galle
 
   // It has one slot for each of the text's citations, and the pages were set with that room.
   claim if succeeds {
-    result.report.assumptions.all_distinct(assumed => assumed.citation())
+    result.report.assumptions.all_distinct(assumed => assumed.reference.citation)
   }
 
   claim if succeeds and markup.parse(source) returns parsed {
     every citation: Citation {
       cites(parsed, citation)
-        == any assumed in result.report.assumptions { assumed.citation() == citation }
+        == any assumed in result.report.assumptions { assumed.reference.citation == citation }
     }
   }
 
@@ -132,7 +133,7 @@ pub fn lay_out(view: Board, index: Size, source: [u8], edition: Digest) -> Galle
       asked == result.report.format
         and made == result.pages
         and every assumed in result.report.assumptions {
-          given.get(assumed.citation())?.slot == assumed.slot
+          given.get(assumed.reference.citation)?.slot == assumed.slot
         }
     }
   }
@@ -140,7 +141,8 @@ pub fn lay_out(view: Board, index: Size, source: [u8], edition: Digest) -> Galle
   // Each page number fits in its room.
   claim if succeeds {
     every assumed in result.report.assumptions {
-      assumed.serial is not none or assumed.slot.width >= number_text(assumed.folio).size
+      assumed.reference.citation.is_where()
+        or assumed.slot.width >= assumed.reference.citation.words(assumed.reference.folio).size
     }
   }
 
@@ -222,14 +224,14 @@ fn inserts_for(blocks: [Block], view: Board, earlier_slots: Map<Citation, Slot>)
   claim every citation, insert in result {
     insert.folio == view.folio_of(citation.label)
       and slots.may_follow(earlier_slots.get(citation) else Slot {}, insert.slot)
-      and (citation.is_where() or insert.slot.width >= number_text(insert.folio).size)
+      and (citation.is_where() or insert.slot.width >= citation.words(insert.folio).size)
   }
 
   var inserts = Map<Citation, Insert>()
   for citation in citations_in(blocks) {
     folio = view.folio_of(citation.label)
     earlier = earlier_slots.get(citation) else Slot {}
-    slot = if citation.is_where() { earlier } else { earlier.fitted(number_text(folio).size) }
+    slot = if citation.is_where() { earlier } else { earlier.fitted(citation.words(folio).size) }
     inserts[citation] = Insert { folio, slot }
   }
 
@@ -237,29 +239,28 @@ fn inserts_for(blocks: [Block], view: Board, earlier_slots: Map<Citation, Slot>)
 }
 
 fn assumptions_of(inserts: Inserts, set: [Page]) -> List<Assumption> {
-  claim result.all_distinct(assumed => assumed.citation())
+  claim result.all_distinct(assumed => assumed.reference.citation)
   claim every assumed in result {
-    inserts.get(assumed.citation()) == Insert { folio: assumed.folio, slot: assumed.slot }
+    inserts.get(assumed.reference.citation)
+      == Insert { folio: assumed.reference.folio, slot: assumed.slot }
   }
 
   claim every citation, _ in inserts {
-    any assumed in result { assumed.citation() == citation }
+    any assumed in result { assumed.reference.citation == citation }
   }
 
   var where_folios = Map<Citation, Folio>()
   for page in set {
     for item in page.items {
-      if item is :reference(reference) and reference.serial is not none {
-        where_folios[reference.citation()] = page.folio
+      if item is :reference(reference) and reference.citation.is_where() {
+        where_folios[reference.citation] = page.folio
       }
     }
   }
 
   inserts.map((citation, insert) => {
     Assumption {
-      label: citation.label,
-      serial: citation.serial,
-      folio: insert.folio,
+      reference: Reference { citation, folio: insert.folio },
       slot: insert.slot,
       printed_on: where_folios.get(citation),
     }
@@ -271,13 +272,13 @@ fn assumptions_of(inserts: Inserts, set: [Page]) -> List<Assumption> {
 fn slots_in(report: Report?, edition: Digest) -> Map<Citation, Slot> {
   claim if report is some(last)
       and last.edition == edition
-      and last.assumptions.all_distinct(assumed => assumed.citation()) {
-    every assumed in last.assumptions { result.get(assumed.citation()) == assumed.slot }
+      and last.assumptions.all_distinct(assumed => assumed.reference.citation) {
+    every assumed in last.assumptions { result.get(assumed.reference.citation) == assumed.slot }
   }
 
   earlier = report else return Map()
   if earlier.edition != edition { return Map() }
-  Map.of(earlier.assumptions, assumed => (assumed.citation(), assumed.slot))
+  Map.of(earlier.assumptions, assumed => (assumed.reference.citation, assumed.slot))
 }
 
 fn rooms_in(report: Report?, edition: Digest) -> List<Room> {

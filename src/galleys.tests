@@ -20,7 +20,7 @@ fn attempts(source: Str, numerals: Numerals) -> List<Galley> {
 }
 
 fn printed_references(made: [Galley]) -> List<Text> {
-  made.map(galley => galley.report.assumptions[0].folio?.text() else "?")
+  made.map(galley => galley.report.assumptions[0].reference.folio?.text() else "?")
 }
 
 test "a report says where the labels fell, and what the references assumed" {

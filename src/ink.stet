@@ -30,7 +30,7 @@ pub spec fn of_item(item: Item) -> [Mark] {
   match item {
     :text(text) => of_text(text)
     :label(name) => [Mark.label(name)]
-    :reference(reference) => [Mark.reference(reference.citation())]
+    :reference(reference) => [Mark.reference(reference.citation)]
     :mark(mark) => [Mark.index_mark(mark)]
     :index => [Mark.index]
     :underline(_) | :entry(_) | :line_end => []
@@ -49,8 +49,8 @@ spec fn written(mark: Mark) -> [u8] {
   match mark {
     :byte(byte) => if byte == '{' { [byte, byte] } else { [byte] }
     :label(name) => "\{label:".bytes + name.bytes + "}".bytes
-    :reference(it) if it.serial is none => "\{page:".bytes + it.label.bytes + "}".bytes
-    :reference(it) => "\{where:".bytes + it.label.bytes + "}".bytes
+    :reference(it) if it.is_where() => "\{where:".bytes + it.label.bytes + "}".bytes
+    :reference(it) => "\{page:".bytes + it.label.bytes + "}".bytes
     :index_mark(it) => "\{".bytes + it.kind.keyword.bytes + ":".bytes + it.written.bytes + "}".bytes
     :index => "\{index}".bytes
   }

@@ -18,7 +18,7 @@ pub spec fn are_distinct(chapters: [Chapter]) -> Bool {
 pub spec fn are_all_found(chapters: [Chapter], view: Board) -> Bool {
   every chapter in chapters {
     if chapter.report is some(report) {
-      every assumed in report.assumptions { is_in(view.chapters, assumed.label) }
+      every assumed in report.assumptions { is_in(view.chapters, assumed.reference.citation.label) }
     }
   }
 }
@@ -63,12 +63,16 @@ pub fn mistakes(view: Board) -> List<Text> {
     spec is_still_empty = messages.is_empty()
     for j, assumed in report.assumptions {
       invariant messages.is_empty()
-        == (is_still_empty and every a in report.assumptions[..j] { is_in(view.chapters, a.label) })
+        == (is_still_empty and every a in report.assumptions[..j] {
+          is_in(view.chapters, a.reference.citation.label)
+        })
+
       invariant missing.is_empty() or not messages.is_empty()
 
-      prove view.homes.has(assumed.label) == is_in(view.chapters, assumed.label)
-      if not view.homes.has(assumed.label) {
-        written = assumed.citation().written()
+      prove view.homes.has(assumed.reference.citation.label)
+        == is_in(view.chapters, assumed.reference.citation.label)
+      if not view.homes.has(assumed.reference.citation.label) {
+        written = assumed.reference.citation.written()
         if missing.add(written) {
           messages.push("{chapter.name}: {written} has no label in any chapter")
         }
@@ -85,10 +89,10 @@ pub fn reservations(view: Board) -> List<Text> {
   for chapter in view.chapters {
     report = chapter.report else continue
     for assumed in report.assumptions {
-      printed = assumed.printed()
+      printed = assumed.reference.citation.words(assumed.reference.folio, assumed.printed_on)
       if assumed.slot.width > printed.size {
         messages.push(
-          "{chapter.name}: {assumed.citation().written()} kept flipping, so {assumed.slot.width} columns are reserved for {printed}"
+          "{chapter.name}: {assumed.reference.citation.written()} kept flipping, so {assumed.slot.width} columns are reserved for {printed}"
         )
       }
     }

@@ -52,7 +52,7 @@ spec fn keeps_whole_words(before: Breaker, after: Breaker) -> Bool {
 pub spec fn prints_inserts(items: [Item], inserts: Inserts) -> Bool {
   every item in items {
     if item is :reference(reference) {
-      inserts.get(reference.citation()) is some(insert) and insert.folio == reference.folio
+      inserts.get(reference.citation) is some(insert) and insert.folio == reference.folio
     }
   }
 }
@@ -173,8 +173,7 @@ fn Line.add(edit self, piece: Piece, inserts: Inserts) {
     :index => @items.push(:index)
     :reference(citation) => {
       insert = insert_for(citation, inserts)
-      reference = Reference { label: citation.label, serial: citation.serial, folio: insert.folio }
-      @items.push(:reference(reference))
+      @items.push(:reference(Reference { citation, folio: insert.folio }))
       @width += insert.slot.width
     }
   }

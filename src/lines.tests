@@ -18,7 +18,7 @@ fn show(item: Item) -> Text {
     :index => "<index>"
     :label(name) => "<{name}>"
     :mark(mark) => "<{mark.written}>"
-    :reference(reference) => reference.text(label_page)
+    :reference(reference) => reference.citation.words(reference.folio, label_page)
     :line_end => "\n"
   }
 }

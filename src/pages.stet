@@ -13,7 +13,7 @@ pub type Rows = Int where 4 <= it <= 1000, "must be 4 to 1000"
 pub data Format { width: Columns, lines: Rows, numerals: Numerals }
 
 // A citation, and its label's folio. That's none while nobody has said where the label is.
-pub data Reference { label: Text, serial: Size? = none, folio: Folio? }
+pub data Reference { citation: Citation, folio: Folio? }
 
 pub type Item =
   | text(Text)
@@ -33,16 +33,6 @@ pub spec fn has_label(page: Page, label: Str) -> Bool {
   any item in page.items { item is :label(name) and name == label }
 }
 
-pub fn Reference.citation(self) -> Citation { Citation { label: @label, serial: @serial } }
-
-// Returns what it prints on the page `here`.
-pub fn Reference.text(self, here: Folio) -> Text {
-  if @serial is none { number_text(@folio) } else { where_text(@folio, here) }
-}
-
-pub fn number_text(folio: Folio?) -> Text { folio?.text() else "?" }
-pub fn where_text(folio: Folio?, here: Folio) -> Text { folio?.seen_from(here) else "page ?" }
-
 // What a reader sees of an item on the page `here`. A {page:NAME} prints its folio just as that
 // page's foot does.
 spec fn in_print(item: Item, here: Folio) -> [u8] {
@@ -50,9 +40,9 @@ spec fn in_print(item: Item, here: Folio) -> [u8] {
     :text(text) | :entry(text) | :underline(text) => text.bytes
     :label(_) | :mark(_) | :index => []
     :reference(reference) => if reference.folio is some(folio) {
-      if reference.serial is none { folio.text().bytes } else { folio.seen_from(here).bytes }
+      if reference.citation.is_where() { folio.seen_from(here).bytes } else { folio.text().bytes }
     } else {
-      if reference.serial is none { "?".bytes } else { "page ?".bytes }
+      if reference.citation.is_where() { "page ?".bytes } else { "?".bytes }
     }
     :line_end => "\n".bytes
   }
@@ -68,11 +58,26 @@ pub fn Page.text(self, width: Columns) -> Text {
     match item {
       :text(text) | :entry(text) | :underline(text) => printed.add(text)
       :label(_) | :mark(_) | :index => {}
-      :reference(reference) => printed.add(reference.text(@folio))
+      :reference(reference) => printed.add(reference.citation.words(reference.folio, @folio))
       :line_end => printed.add("\n")
     }
   }
 
   foot = if @folio.is_right_hand() { @folio.text().pad_start(width) } else { @folio.text() }
   "{printed}\n{foot}\n"
+}
+
+// Only a galley's file has this shape, which earlier versions wrote. `format.Flat` would write the
+// same, but is slower to read.
+data SavedReference { label: Text, serial: Size?, folio: Folio? }
+
+pub Reference is StandIn {
+  fn stand_in(self) -> SavedReference {
+    SavedReference { label: @citation.label, serial: @citation.serial, folio: @folio }
+  }
+
+  fn from_stand_in(take saved: SavedReference) -> Reference? {
+    SavedReference { label, serial, folio } = take saved
+    Reference { citation: Citation { label, serial }, folio }
+  }
 }

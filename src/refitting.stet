@@ -11,7 +11,7 @@ import ./folios { Folio }
 import ./lines { Inserts }
 import ./listing { IndexLine }
 import ./markup { Block }
-import ./pages { Format, Item, Page, Reference, has_label, where_text }
+import ./pages { Format, Item, Page, has_label }
 import ./slots { Width }
 import ./typeset { Bookmark }
 
@@ -24,20 +24,21 @@ pub spec fn are_fitted(inserts: Inserts, set: [Page]) -> Bool {
 
 spec fn is_fitted(item: Item, here: Folio, inserts: Inserts, set: [Page]) -> Bool {
   :reference(reference) = item else return true
-  reference.serial is none
-    or (any page in set {
-      has_label(page, reference.label) and reference.folio != page.folio
-    })
-    or (inserts.get(reference.citation()) is some(insert)
-      and slots.suits(insert.slot, reference.text(here).size))
+  (any page in set {
+    has_label(page, reference.citation.label) and reference.folio != page.folio
+  }) or has_room_for(reference.citation, reference.folio, here, inserts)
 }
 
 spec fn has_room(item: Item, here: Folio, inserts: Inserts, own_labels: Map<Text, Folio>) -> Bool {
   :reference(reference) = item else return true
-  folio = own_labels.get(reference.label) else reference.folio
-  reference.serial is none
-    or (inserts.get(reference.citation()) is some(insert)
-      and slots.suits(insert.slot, where_text(folio, here).size))
+  folio = own_labels.get(reference.citation.label) else reference.folio
+  has_room_for(reference.citation, folio, here, inserts)
+}
+
+spec fn has_room_for(citation: Citation, target: Folio?, here: Folio, inserts: Inserts) -> Bool {
+  not citation.is_where()
+    or (inserts.get(citation) is some(insert)
+      and slots.suits(insert.slot, citation.words(target, here).size))
 }
 
 // Only the slot of a {where:NAME} may differ, and that has used up some of its changes.
@@ -134,7 +135,8 @@ fn labels_seen_from(
   var found = book.find_labels(near)
   for page in near {
     for item in page.items {
-      :reference(Reference { label, .. }) = item else continue
+      :reference(reference) = item else continue
+      label = reference.citation.label
       if found.has(label) { continue }
       if passed.get(label) is some(folio) and folio.number < first_page {
         found[label] = folio
@@ -173,10 +175,10 @@ fn fit_pages(edit inserts: Inserts, set: [Page], own_labels: Map<Text, Folio>) -
         or every done in page.items[..j] { has_room(done, page.folio, old inserts, own_labels) }
 
       :reference(reference) = item else continue
-      if reference.serial is none { continue }
-      folio = own_labels.get(reference.label) else reference.folio
-      needed = where_text(folio, page.folio).size
-      if fit_slot(edit inserts, reference.citation(), needed) {
+      citation = reference.citation
+      if not citation.is_where() { continue }
+      folio = own_labels.get(citation.label) else reference.folio
+      if fit_slot(edit inserts, citation, citation.words(folio, page.folio).size) {
         first_changed = first_changed else i
       }
     }

@@ -5,7 +5,7 @@ import sha256
 import ./citations { Citation }
 import ./folios { Folio }
 import ./indexing { Entry }
-import ./pages { Format, number_text, where_text }
+import ./pages { Format, Reference }
 import ./rooms { Room }
 import ./slots { Slot }
 import ./terms { IndexMark }
@@ -21,17 +21,9 @@ pub data MarkPlace { mark: IndexMark, offset: Size }
 
 // Where the chapter took a citation's label to be, and the room that it gave the citation.
 pub data Assumption {
-  label: Text,
-  serial: Size? = none,
-  folio: Folio?,
+  reference: Reference,
   slot: Slot,
-  printed_on: Folio? = none,  // Only a {where:NAME} has this.
-}
-
-pub fn Assumption.citation(self) -> Citation { Citation { label: @label, serial: @serial } }
-
-pub fn Assumption.printed(self) -> Text {
-  if @printed_on is some(here) { where_text(@folio, here) } else { number_text(@folio) }
+  printed_on: Folio? = none,  // This is only kept if its words depend on it.
 }
 
 pub data Report {
@@ -53,3 +45,19 @@ pub data Report {
 pub Report is Json
 
 pub fn digest(bytes: [u8]) -> Digest { codec.hex(sha256.sha256(bytes)) }
+
+// Only a galley's file has this shape, as with a reference on a page.
+data SavedAssumption { label: Text, serial: Size?, folio: Folio?, slot: Slot, printed_on: Folio? }
+
+pub Assumption is StandIn {
+  fn stand_in(self) -> SavedAssumption {
+    Reference { citation: Citation { label, serial }, folio } = @reference
+    SavedAssumption { label, serial, folio, slot: @slot, printed_on: @printed_on }
+  }
+
+  fn from_stand_in(take saved: SavedAssumption) -> Assumption? {
+    SavedAssumption { label, serial, folio, slot, printed_on } = take saved
+    reference = Reference { citation: Citation { label, serial }, folio }
+    Assumption { reference, slot, printed_on }
+  }
+}
