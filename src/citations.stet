@@ -12,9 +12,12 @@ pub fn Citation.written(self) -> Text {
   if @is_where() { "\{where:{@label}}" } else { "\{page:{@label}}" }
 }
 
-// Returns what it prints on the page `here`, if its label is on `target`. Only a {where:NAME} needs
-// to be told where it is.
+// Returns what it prints on the page `here`, if its label is on `target`. Only a {where:NAME} looks
+// at `here`, and it gives the page's number unless both are known.
 pub fn Citation.words(self, target: Folio?, here: Folio? = none) -> Text {
-  if not @is_where() { return target?.text() else "?" }
-  target?.seen_from(here else panic("a \{where:NAME} is on some page")) else "page ?"
+  if not @is_where() { return number_of(target) }
+  if target is some(folio) and here is some(page) { return folio.seen_from(page) }
+  "page {number_of(target)}"
 }
+
+fn number_of(target: Folio?) -> Text { target?.text() else "?" }

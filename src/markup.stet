@@ -70,11 +70,32 @@ spec fn unspaced(line: [u8]) -> [u8] {
 
 // Unicode's other spaces are only spacing too, unless they're part of a word that can be seen.
 spec fn wording_of_word(word: [u8]) -> [u8] {
-  if word.utf8() is some(text) and parse_word(text) returns pieces and not pieces.any(is_visible) {
-    return spelling(pieces.filter(piece => not is_spacing(piece)))
-  }
+  if can_be_seen(word) { spaceless(word) } else { without_spacing(word) }
+}
 
-  spaceless(word)
+// The word has a reference, a doubled brace, or some other visible text outside its braces.
+spec fn can_be_seen(word: [u8]) -> Bool {
+  decreases word.size
+
+  (plain, after_brace) = word.cut('{')
+  if plain.utf8() is some(text) and is_visible(:text(text)) { return true }
+  marked = after_brace else return false
+  if marked.starts_with("\{") { return true }
+  (mark, some(after)) = marked.cut('}') else return false
+  mark.starts_with("page:") or mark.starts_with("where:") or can_be_seen(after)
+}
+
+spec fn without_spacing(word: [u8]) -> [u8] {
+  decreases word.size
+
+  (plain, after_brace) = word.cut('{')
+  marked = after_brace else return unless_spacing(plain)
+  (mark, some(after)) = marked.cut('}') else return spaceless(word)
+  unless_spacing(plain) + "\{".bytes + spaceless(mark) + "}".bytes + without_spacing(after)
+}
+
+spec fn unless_spacing(plain: [u8]) -> [u8] {
+  if plain.utf8() is some(text) and is_spacing(:text(text)) { [] } else { spaceless(plain) }
 }
 
 spec fn ink_so_far(parser: Parser) -> [Mark] {
@@ -165,11 +186,10 @@ fn Parser.add_words(edit self, line: Str) {
     invariant read_so_far(self)
       == read_so_far(old self) + texts[..i].flat_map(done => wording_of_word(done))
 
-    var word = parse_word(text)
+    var word = parse_word(text, edit @next_serial)
     track_spans(edit @open_spans, word, @line_number)
     is_seen = word.any(is_visible)
     if not is_seen { word = word.filter(piece => not is_spacing(piece)) }
-    give_serials(edit word, edit @next_serial)
     prove spelling(word) == wording_of_word(text)
 
     spec with_word = ink_so_far(self) + ink.of_word(word)
@@ -232,22 +252,6 @@ fn track_spans(edit open_spans: Map<Term, Int>, word: Word, line_number: Int) {
   }
 }
 
-fn give_serials(edit word: Word, edit next: Size) {
-  claim spelling(word) == spelling(old word)
-
-  for i in 0..word.size {
-    invariant word.size == (old word).size and spelling(word) == spelling(old word)
-
-    if word[i] is :reference(citation) and citation.is_where() {
-      spec before = word
-      word[i] = :reference(Citation { label: citation.label, serial: next })
-      next += 1
-      prove word == before[..i] + [word[i]] + before[i + 1..]
-      prove before == before[..i] + [before[i]] + before[i + 1..]
-    }
-  }
-}
-
 // A label has to go with something that the reader can find on the page.
 fn is_visible(piece: Piece) -> Bool {
   match piece {
@@ -295,8 +299,15 @@ fn Parser.finish(take self) -> List<Block> {
   @blocks
 }
 
-fn parse_word(text: Str) -> Word {
+// Each {where:NAME} takes the `next_serial`.
+fn parse_word(text: Str, edit next_serial: Size) -> Word {
   claim if succeeds { spelling(result) == spaceless(text) }
+
+  // The pieces show which of the word's spaces `wording` lets go.
+  claim if succeeds { result.any(is_visible) == can_be_seen(text) }
+  claim if succeeds and not can_be_seen(text) {
+    spelling_without_spacing(result) == without_spacing(text)
+  }
 
   for char in text.chars {
     if char is '\t' | '\r' | '\u{c}' { continue }  // These are spaces, in an index mark.
@@ -306,10 +317,15 @@ fn parse_word(text: Str) -> Word {
   var pieces = List<Piece>(), rest = text
   loop {
     invariant spelling(pieces) + spaceless(rest) == spaceless(text)
+    invariant (pieces.any(is_visible) or can_be_seen(rest)) == can_be_seen(text)
+    invariant can_be_seen(text)
+      or spelling_without_spacing(pieces) + without_spacing(rest) == without_spacing(text)
 
     (plain, after_brace) = rest.cut('{')
     proof is_spelled_as_it_is(plain)
+    spec with_plain = spelling_without_spacing(pieces) + unless_spacing(plain)
     if not plain.is_empty() { pieces.push(:text(plain)) }
+    prove spelling_without_spacing(pieces) == with_plain
     prove spelling(pieces) + spaceless(rest.bytes[plain.size..]) == spaceless(text)
     marked = after_brace else return pieces
     prove spelling(pieces) + "\{".bytes + spaceless(marked) == spaceless(text)
@@ -324,7 +340,8 @@ fn parse_word(text: Str) -> Word {
       }
 
       prove marked.bytes == mark.bytes + "}".bytes + after.bytes
-      pieces.push(parse_mark(mark))
+      pieces.push(parse_mark(mark, edit next_serial))
+      prove spelling_without_spacing(pieces) == with_plain + spelling([pieces[pieces.size - 1]])
       prove spelling(pieces) + spaceless(after) == spaceless(text)
       rest = after
     }
@@ -333,11 +350,20 @@ fn parse_word(text: Str) -> Word {
 
 spec fn spelling(word: [Piece]) -> [u8] { ink.spelled(ink.of_word(word)) }
 
+spec fn spelling_without_spacing(word: [Piece]) -> [u8] {
+  spelling(word.filter(piece => not is_spacing(piece)))
+}
+
 proof fn is_spelled_as_it_is(plain: [u8]) {
   claim if not plain.has('{') { ink.spelled(ink.of_text(plain)) == spaceless(plain) }
 }
 
-fn parse_mark(mark: Str) -> Piece {
+fn parse_mark(mark: Str, edit next_serial: Size) -> Piece {
+  claim if succeeds {
+    result is not :text(_)
+      and is_visible(result) == (mark.starts_with("page:") or mark.starts_with("where:"))
+  }
+
   claim if succeeds {
     ink.spelled(ink.of_piece(result)) == "\{".bytes + spaceless(mark) + "}".bytes
   }
@@ -349,7 +375,9 @@ fn parse_mark(mark: Str) -> Piece {
   if name.is_empty() or not name.char_list().all(is_name_character) { fail Mistake.bad_name }
   if kind == "label" { return :label(name) }
   if kind == "page" { return :reference(Citation { label: name }) }
-  :reference(Citation { label: name, serial: 0 })  // `give_serials` puts that right.
+  serial = next_serial
+  next_serial += 1
+  :reference(Citation { label: name, serial })
 }
 
 fn parse_index_mark(text: Str) -> IndexMark {

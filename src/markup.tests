@@ -179,7 +179,8 @@ test "a mark is read exactly when its term and subterm each have something to se
   kind = each(Kind.all)
   mark = "\{{kind.keyword}:{written}}"
   if parts.all(part => part.any(glyph => glyph.is_seen)) {
-    expect parse_word(mark) == [Piece.mark(IndexMark { kind, written })]
+    var next_serial: Size = 0
+    expect parse_word(mark, edit next_serial) == [Piece.mark(IndexMark { kind, written })]
   } else {
     expect parse("a\nb{mark}") fails SyntaxError { line_number: 2, mistake: :empty_term }
   }
