@@ -13,6 +13,7 @@ import ./galleys { Galley }
 import ./manuscript
 import ./pages { Columns }
 import ./reports { Report }
+import ./galley_files
 
 pub type Exchange { folder: Path }
 
@@ -53,16 +54,16 @@ pub fn Exchange.wait_for_release(self, chapter: Str) {
 }
 
 pub fn Exchange.read_report(self, chapter: Str) -> Report? {
-  galleys.decode_report(try read_if_present(@galley_file(chapter)))
+  galley_files.decode_report(try read_if_present(@galley_file(chapter)))
 }
 
 pub fn Exchange.read_galley(self, _standstill: Standstill, chapter: Str) -> Galley? {
-  galleys.decode(try read_if_present(@galley_file(chapter)))
+  galley_files.decode(try read_if_present(@galley_file(chapter)))
 }
 
 // A galley isn't synced, since one that a power cut damages fails its checksum and is made again.
 pub fn Exchange.post(self, _round: Round, held: Claim, galley: Galley) {
-  io.save(@galley_file(held.chapter), galley.encode(), durable: false)
+  io.save(@galley_file(held.chapter), galley_files.encode(galley), durable: false)
 }
 
 // Returns false if that very book was already published.
