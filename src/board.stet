@@ -79,6 +79,14 @@ fn Chapter.length(self) -> Size {
   @report?.page_count else 0
 }
 
+// Returns the report whose slots and index rooms the chapter's next layout carries on from. They're
+// kept there because that layout may be another worker's. After an edit to the book they start
+// afresh, since a number that narrows because the text changed isn't flipping.
+pub fn Chapter.report_to_carry_on(self, edition: Digest) -> read Report? {
+  report = try @report
+  if report.edition == edition { report } else { none }
+}
+
 pub fn Board.new(take chapters: List<Chapter>) -> Board {
   claim result.chapters == old chapters
 
@@ -221,9 +229,7 @@ pub fn Board.next_reflow(self, start: Size, edition: Digest) -> Job? {
 
 // Returns true if the chapter's next layout would give each reference the room that it has now.
 fn Board.keeps_its_slots(self, index: Size, edition: Digest) -> Bool {
-  report = @chapters[index].report else return false
-  if report.edition != edition { return false }  // The slots start afresh after an edit.
-
+  report = @chapters[index].report_to_carry_on(edition) else return false
   shift = @first_pages[index] - report.first_page
   report.assumptions.all(assumed => {
     printed_on = assumed.printed_on.map(here => Folio { ..here, number: here.number + shift })

@@ -168,7 +168,8 @@ pub fn lay_out(view: Board, index: Size, source: [u8], edition: Digest) -> Galle
   chapter = view.chapters[index]
   first_page = view.first_pages[index]
   blocks = markup.parse(source)
-  var inserts = inserts_for(blocks, view, slots_in(chapter.report, edition))
+  earlier = chapter.report_to_carry_on(edition)
+  var inserts = inserts_for(blocks, view, slots_in(earlier?.assumptions else []))
 
   var entries: List<Entry>? = none, listed = List<IndexLine>()
   if blocks.any(block => block.style is :index) {
@@ -176,7 +177,7 @@ pub fn lay_out(view: Board, index: Size, source: [u8], edition: Digest) -> Galle
     listed = listing.lines_of(view.entries, chapter.format.width)
   }
 
-  earlier_rooms = rooms_in(chapter.report, edition)
+  earlier_rooms = earlier?.index_rooms else []
   spec first_inserts = inserts
   var setting_count = 0
   loop {
@@ -266,22 +267,12 @@ fn assumptions_of(inserts: Inserts, set: [Page]) -> List<Assumption> {
   })
 }
 
-// The slots are kept in the report because the next layout may be another worker's. They start
-// afresh after an edit, since a number that narrows because the text changed isn't flipping.
-fn slots_in(report: Report?, edition: Digest) -> Map<Citation, Slot> {
-  claim if report is some(last)
-      and last.edition == edition
-      and last.assumptions.all_distinct(assumed => assumed.reference.citation) {
-    every assumed in last.assumptions { result.get(assumed.reference.citation) == assumed.slot }
+fn slots_in(earlier: [Assumption]) -> Map<Citation, Slot> {
+  claim if earlier.all_distinct(assumed => assumed.reference.citation) {
+    every assumed in earlier { result.get(assumed.reference.citation) == assumed.slot }
   }
 
-  earlier = report else return Map()
-  if earlier.edition != edition { return Map() }
-  Map.of(earlier.assumptions, assumed => (assumed.reference.citation, assumed.slot))
-}
-
-fn rooms_in(report: Report?, edition: Digest) -> List<Room> {
-  if report is some(last) and last.edition == edition { last.index_rooms } else { [] }
+  Map.of(earlier, assumed => (assumed.reference.citation, assumed.slot))
 }
 
 fn citations_in(blocks: [Block]) -> Set<Citation> {
