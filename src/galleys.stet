@@ -8,9 +8,9 @@ import ./lines { Insert, Inserts }
 import ./listing { IndexLine }
 import ./markup { Block }
 import ./pages { Page, Reference, has_label }
-import ./refitting
+import ./where_slots
 import ./reports { Assumption, Digest, MarkPlace, Place, Report }
-import ./rooms { Fitting, Room }
+import ./index_rooms { FittedIndexes, Room }
 import ./slots { Slot }
 import ./typeset
 
@@ -150,7 +150,7 @@ pub fn lay_out(view: Board, index: Size, source: [u8], edition: Digest) -> Galle
   claim if succeeds {
     last typeset.set_pages(_, _, _, given, _) returned made
       and made == result.pages
-      and refitting.are_fitted(given, made)
+      and where_slots.are_fitted(given, made)
   }
 
   // Until the author edits the book, each slot carries on from the chapter's last report. So it
@@ -162,7 +162,7 @@ pub fn lay_out(view: Board, index: Size, source: [u8], edition: Digest) -> Galle
 
   // So does each index's room, which can only flip a limited number of times.
   claim if succeeds and view.chapters[index].report is some(last) and last.edition == edition {
-    rooms.carry_on(last.index_rooms, result.report.index_rooms)
+    index_rooms.carry_on(last.index_rooms, result.report.index_rooms)
   }
 
   chapter = view.chapters[index]
@@ -181,21 +181,21 @@ pub fn lay_out(view: Board, index: Size, source: [u8], edition: Digest) -> Galle
   spec first_inserts = inserts
   var setting_count = 0
   loop {
-    invariant refitting.follow(first_inserts, inserts)
-    decreases refitting.changes_left(inserts)
+    invariant where_slots.follow(first_inserts, inserts)
+    decreases where_slots.changes_left(inserts)
 
-    fitting = if entries is none {
-      Fitting {}
+    indexes = if entries is none {
+      FittedIndexes {}
     } else {
-      rooms.fit(blocks, chapter.format, inserts, listed, earlier_rooms)
+      index_rooms.fit(blocks, chapter.format, inserts, listed, earlier_rooms)
     }
 
-    set = typeset.set_pages(blocks, chapter.format, first_page, inserts, fitting.indexes)
+    set = typeset.set_pages(blocks, chapter.format, first_page, inserts, indexes.lines)
     setting_count += 1
-    if refitting.refit(edit inserts, set) {
+    if where_slots.fit_to_chapter(edit inserts, set) {
       // It doesn't help if the labels that move are far ahead, so it isn't done every time.
       if setting_count % usual_settings == 0 {
-        refitting.refit_in_order(edit inserts, blocks, chapter.format, fitting.indexes, set)
+        where_slots.fit_by_stretches(edit inserts, blocks, chapter.format, indexes.lines, set)
       }
 
       continue
@@ -207,7 +207,7 @@ pub fn lay_out(view: Board, index: Size, source: [u8], edition: Digest) -> Galle
       first_page,
       assumptions: assumptions_of(inserts, set),
       entries,
-      index_rooms: fitting.rooms,
+      index_rooms: indexes.rooms,
       page_count: set.size,
       places: places_in(set),
       marks: marks_in(set),

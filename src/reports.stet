@@ -6,7 +6,7 @@ import ./citations { Citation }
 import ./folios { Folio }
 import ./indexing { Entry }
 import ./pages { Format, Reference }
-import ./rooms { Room }
+import ./index_rooms { Room }
 import ./slots { Slot }
 import ./terms { IndexMark }
 

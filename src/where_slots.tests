@@ -13,7 +13,7 @@ table Separator | source: Str {
 }
 
 // The chapter's pages all have four digits, so a label that's far ahead needs no good guess.
-test "fitting in order leaves nothing for another setting to change" (pattern: List<Entry>) {
+test "fitting by stretches leaves nothing for another setting to change" (pattern: List<Entry>) {
   count = 60
   if pattern.is_empty() { return }
   entries = List.filled_by(count, i => {
@@ -31,7 +31,7 @@ test "fitting in order leaves nothing for another setting to change" (pattern: L
 
   format = Format { width: 20, lines: each(4, 6), numerals: :arabic }
   first = typeset.set_pages(blocks, format, 1001, inserts)
-  refit_in_order(edit inserts, blocks, format, [], first)
+  fit_by_stretches(edit inserts, blocks, format, [], first)
   set = typeset.set_pages(blocks, format, 1001, inserts)
-  expect fit_pages(edit inserts, set, book.find_labels(set)) is none
+  expect fit_to_pages(edit inserts, set, book.find_labels(set)) is none
 }

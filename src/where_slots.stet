@@ -4,7 +4,7 @@
 // given. So a chapter is set again until no slot changes. A slot can only change so many times.
 //
 // If each one's words decide the next one's page, a setting of the whole chapter only puts one more
-// page right. Then it's much quicker to work through the chapter in order, a few pages at a time.
+// page right. Then it's much quicker to work through the chapter in stretches of a few pages.
 import ./book
 import ./citations { Citation }
 import ./folios { Folio }
@@ -60,7 +60,7 @@ pub spec fn changes_left(inserts: Inserts) -> Int {
 }
 
 // Returns true if a slot has changed, so that these pages have to be set again.
-pub fn refit(edit inserts: Inserts, set: [Page]) -> Bool {
+pub fn fit_to_chapter(edit inserts: Inserts, set: [Page]) -> Bool {
   proved require every page in set { lines.prints_inserts(page.items, inserts) }
   claim follow(old inserts, inserts)
   claim if result {
@@ -73,7 +73,7 @@ pub fn refit(edit inserts: Inserts, set: [Page]) -> Bool {
 
   // The board's folio for a label of this chapter is from its last layout. Measuring from these
   // pages to those would count flips that never happened.
-  fit_pages(edit inserts, set, book.find_labels(set)) is not none
+  fit_to_pages(edit inserts, set, book.find_labels(set)) is not none
 }
 
 const stretch_pages = 6
@@ -82,10 +82,10 @@ const stretch_pages = 6
 // above that.
 const pages_back = 2
 
-// Fits the slots from the first page to the last, going back a little after each change. `set` has
-// the chapter as it was last set. Only `refit` can say that they all fit, since the page of a label
-// that's far ahead is a guess here.
-pub fn refit_in_order(
+// Fits the slots from the chapter's first page to its last, going back a little after each change.
+// `set` has the chapter as it was last set. Only `fit_to_chapter` can say that they all fit, since
+// the page of a label that's far ahead is a guess here.
+pub fn fit_by_stretches(
   edit inserts: Inserts,
   blocks: [Block],
   format: Format,
@@ -114,7 +114,7 @@ pub fn refit_in_order(
     count = stretch.pages.size - if stretch.ends_chapter { 0 } else { 1 }
     if count <= 0 { return }
     own_labels = labels_seen_from(stretch.pages, passed, last_set)
-    if fit_pages(edit inserts, stretch.pages[..count], own_labels) is some(changed) {
+    if fit_to_pages(edit inserts, stretch.pages[..count], own_labels) is some(changed) {
       at = max(at + changed - pages_back, 0)
     } else if stretch.ends_chapter {
       return
@@ -150,7 +150,7 @@ fn labels_seen_from(
 }
 
 // Returns the position of the first page on which a slot has changed.
-fn fit_pages(edit inserts: Inserts, set: [Page], own_labels: Map<Text, Folio>) -> Size? {
+fn fit_to_pages(edit inserts: Inserts, set: [Page], own_labels: Map<Text, Folio>) -> Size? {
   claim follow(old inserts, inserts)
   claim if result is none {
     identical(inserts, old inserts) and every page in set {

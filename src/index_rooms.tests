@@ -45,8 +45,8 @@ test "where the text after an index falls depends on its room, and not on its en
 
   // Page numbers can't change whether the first term is bare.
   layouts = [first, second].map(shape => {
-    fitting = fit(blocks, format, Map(), lines_of(first[..1]) + lines_of(shape), reserved)
-    typeset.set_pages(blocks, format, 1, Map(), fitting.indexes)
+    indexes = fit(blocks, format, Map(), lines_of(first[..1]) + lines_of(shape), reserved)
+    typeset.set_pages(blocks, format, 1, Map(), indexes.lines)
       .map(page => page.items.filter(item => item is not :entry(_) | :text("")))
   })
 

@@ -53,7 +53,7 @@ pub spec fn carry_on(earlier: [Room], later: [Room]) -> Bool {
 }
 
 // The room for each of a chapter's indexes, and the lines that fill it.
-pub data Fitting { rooms: List<Room> = [], indexes: List<List<IndexLine>> = [] }
+pub data FittedIndexes { rooms: List<Room> = [], lines: List<List<IndexLine>> = [] }
 
 pub fn fit(
   blocks: [Block],
@@ -61,7 +61,7 @@ pub fn fit(
   inserts: Inserts,
   listed: [IndexLine],
   earlier: [Room],
-) -> Fitting {
+) -> FittedIndexes {
   claim result.rooms.size == blocks.count(block => block.style is :index)
   claim carry_on(earlier, result.rooms)
 
@@ -83,7 +83,7 @@ pub fn fit(
     }
   }
 
-  Fitting { rooms, indexes }
+  FittedIndexes { rooms, lines: indexes }
 }
 
 fn ends_with_mark(block: Block) -> Bool {
