@@ -5,6 +5,7 @@ import ./galleys { Galley }
 import ./labels
 import ./manuscript { BookError, Manuscript }
 import ./pages { Page }
+import ./reporting
 import ./reports { Report }
 
 pub data Agreement { view: Board, bound: Book, index: List<Text> }
@@ -49,7 +50,7 @@ pub fn reach(written: Manuscript, take posted: List<Galley>) -> Agreement? {
 
   // Galleys that are as `lay_out` made them can always be bound.
   claim before book.bind(chapters) {
-    if every galley in old posted { galleys.is_truthful(galley.report, galley.pages) } {
+    if every galley in old posted { reporting.is_truthful(galley.report, galley.pages) } {
       book.can_be_bound(chapters)
     }
   }
@@ -80,7 +81,7 @@ spec fn all_agree(view: Board, chapters: [List<Page>]) -> Bool {
   chapters.size == view.chapters.size and every i in 0..chapters.size {
     board.is_current(view, i)
       and view.chapters[i].report is some(report)
-      and galleys.is_truthful(report, chapters[i])
+      and reporting.is_truthful(report, chapters[i])
   }
 }
 

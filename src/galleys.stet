@@ -1,62 +1,20 @@
 // Lays out one chapter on what the board says about the others.
 import ./board { Board }
 import ./citations { Citation }
-import ./folios { Folio }
-import ./indexing { Entry }
+import ./composing
+import ./index_rooms
 import ./ink
 import ./lines { Insert, Inserts }
-import ./listing { IndexLine }
 import ./markup { Block }
-import ./pages { Page, Reference, has_label }
-import ./where_slots
-import ./reports { Assumption, Digest, MarkPlace, Place, Report }
-import ./index_rooms { FittedIndexes, Room }
+import ./pages { Page }
+import ./reporting
+import ./reports { Assumption, Digest, Report }
 import ./slots { Slot }
 import ./typeset
+import ./where_slots
 
 // A chapter's pages, and the report on them.
 pub data Galley { report: Report, pages: List<Page> }
-
-// The report tells the whole truth about the pages' numbers, labels and references.
-pub spec fn is_truthful(report: Report, set: [Page]) -> Bool {
-  has_numbers_of(report, set)
-    and are_places_in(report.places, set)
-    and lists_references(report.assumptions, set)
-}
-
-pub spec fn has_numbers_of(report: Report, set: [Page]) -> Bool {
-  report.page_count == set.size and every offset, page in set {
-    page.folio.number == report.first_page + offset
-      and page.folio.numerals == report.format.numerals
-  }
-}
-
-// Each place has its label, and each label on the pages has its place.
-pub spec fn are_places_in(places: [Place], set: [Page]) -> Bool {
-  (every place in places {
-    place.offset < set.size and has_label(set[place.offset], place.label)
-  })
-    and every offset, page in set {
-      every item in page.items {
-        if item is :label(label) {
-          any place in places { place.label == label and place.offset == offset }
-        }
-      }
-    }
-}
-
-pub spec fn lists_references(assumptions: [Assumption], set: [Page]) -> Bool {
-  every page in set {
-    every item in page.items {
-      if item is :reference(reference) {
-        any assumed in assumptions {
-          assumed.reference.citation.label == reference.citation.label
-            and assumed.reference.folio == reference.folio
-        }
-      }
-    }
-  }
-}
 
 spec fn cites(blocks: [Block], citation: Citation) -> Bool {
   any block in blocks {
@@ -76,9 +34,6 @@ spec fn carries_on(earlier: [Assumption], later: [Assumption]) -> Bool {
   }
 }
 
-// Ordinary prose fits after fewer settings than this, and sooner than if it were fitted in order.
-const usual_settings = 12
-
 pub fn lay_out(view: Board, index: Size, source: [u8], edition: Digest) -> Galley {
   require index < view.chapters.size
   claim terminates
@@ -95,7 +50,7 @@ pub fn lay_out(view: Board, index: Size, source: [u8], edition: Digest) -> Galle
     ink.of_pages(result.pages) == ink.of_blocks(parsed)
   }
 
-  claim if succeeds { is_truthful(result.report, result.pages) }
+  claim if succeeds { reporting.is_truthful(result.report, result.pages) }
 
   // It assumes just what the board says, so it's only stale once that or the text has changed.
   claim if succeeds {
@@ -168,54 +123,32 @@ pub fn lay_out(view: Board, index: Size, source: [u8], edition: Digest) -> Galle
   chapter = view.chapters[index]
   first_page = view.first_pages[index]
   blocks = markup.parse(source)
+  entries = if blocks.any(block => block.style is :index) { some(view.entries) } else { none }
   earlier = chapter.report_to_carry_on(edition)
   var inserts = inserts_for(blocks, view, slots_in(earlier?.assumptions else []))
+  composed = composing.compose(
+    blocks,
+    chapter.format,
+    first_page,
+    edit inserts,
+    entries,
+    earlier?.index_rooms else [],
+  )
 
-  var entries: List<Entry>? = none, listed = List<IndexLine>()
-  if blocks.any(block => block.style is :index) {
-    entries = view.entries
-    listed = listing.lines_of(view.entries, chapter.format.width)
+  report = Report {
+    source: reports.digest(source),
+    format: chapter.format,
+    first_page,
+    assumptions: reporting.assumptions_of(inserts, composed.pages),
+    entries,
+    index_rooms: composed.index_rooms,
+    page_count: composed.pages.size,
+    places: reporting.places_in(composed.pages),
+    marks: reporting.marks_in(composed.pages),
+    edition,
   }
 
-  earlier_rooms = earlier?.index_rooms else []
-  spec first_inserts = inserts
-  var setting_count = 0
-  loop {
-    invariant where_slots.follow(first_inserts, inserts)
-    decreases where_slots.changes_left(inserts)
-
-    indexes = if entries is none {
-      FittedIndexes {}
-    } else {
-      index_rooms.fit(blocks, chapter.format, inserts, listed, earlier_rooms)
-    }
-
-    set = typeset.set_pages(blocks, chapter.format, first_page, inserts, indexes.lines)
-    setting_count += 1
-    if where_slots.fit_to_chapter(edit inserts, set) {
-      // It doesn't help if the labels that move are far ahead, so it isn't done every time.
-      if setting_count % usual_settings == 0 {
-        where_slots.fit_by_stretches(edit inserts, blocks, chapter.format, indexes.lines, set)
-      }
-
-      continue
-    }
-
-    report = Report {
-      source: reports.digest(source),
-      format: chapter.format,
-      first_page,
-      assumptions: assumptions_of(inserts, set),
-      entries,
-      index_rooms: indexes.rooms,
-      page_count: set.size,
-      places: places_in(set),
-      marks: marks_in(set),
-      edition,
-    }
-
-    return Galley { report, pages: set }
-  }
+  Galley { report, pages: composed.pages }
 }
 
 // A {where:NAME} keeps its earlier slot, until the pages show what it needs.
@@ -236,35 +169,6 @@ fn inserts_for(blocks: [Block], view: Board, earlier_slots: Map<Citation, Slot>)
   }
 
   inserts
-}
-
-fn assumptions_of(inserts: Inserts, set: [Page]) -> List<Assumption> {
-  claim result.all_distinct(assumed => assumed.reference.citation)
-  claim every assumed in result {
-    inserts.get(assumed.reference.citation)
-      == Insert { folio: assumed.reference.folio, slot: assumed.slot }
-  }
-
-  claim every citation, _ in inserts {
-    any assumed in result { assumed.reference.citation == citation }
-  }
-
-  var where_folios = Map<Citation, Folio>()
-  for page in set {
-    for item in page.items {
-      if item is :reference(reference) and reference.citation.is_where() {
-        where_folios[reference.citation] = page.folio
-      }
-    }
-  }
-
-  inserts.map((citation, insert) => {
-    Assumption {
-      reference: Reference { citation, folio: insert.folio },
-      slot: insert.slot,
-      printed_on: where_folios.get(citation),
-    }
-  })
 }
 
 fn slots_in(earlier: [Assumption]) -> Map<Citation, Slot> {
@@ -288,28 +192,4 @@ fn citations_in(blocks: [Block]) -> Set<Citation> {
   }
 
   cited
-}
-
-fn places_in(set: [Page]) -> List<Place> {
-  claim are_places_in(result, set)
-
-  var places = List<Place>()
-  for offset, page in set {
-    for item in page.items {
-      if item is :label(label) { places.push(Place { label, offset }) }
-    }
-  }
-
-  places
-}
-
-fn marks_in(set: [Page]) -> List<MarkPlace> {
-  var marks = List<MarkPlace>()
-  for offset, page in set {
-    for item in page.items {
-      if item is :mark(mark) { marks.push(MarkPlace { mark, offset }) }
-    }
-  }
-
-  marks
 }

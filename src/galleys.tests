@@ -1,6 +1,7 @@
 import ./board { Chapter }
 import ./folios { Numerals }
 import ./pages { Format }
+import ./reports { Place }
 import ./samples { filler, flipping_index, flipping_text, flipping_where }
 
 fn board_for(source: Str, numerals: Numerals, report: Report?) -> Board {

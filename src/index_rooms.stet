@@ -66,6 +66,8 @@ pub fn fit(
   claim carry_on(earlier, result.rooms)
 
   index_blocks = blocks.filter(block => block.style is :index)
+  if index_blocks.is_empty() { return FittedIndexes {} }
+
   var indexes = List.filled(index_blocks.size, copy listed)
   var lengths = lengths_on(typeset.set_pages(blocks, format, 1, inserts, indexes))
   var rooms = List<Room>()
