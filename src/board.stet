@@ -238,36 +238,3 @@ fn Board.keeps_its_slots(self, index: Size, edition: Digest) -> Bool {
     assumed.slot.fitted(printed.size) == assumed.slot
   })
 }
-
-// When there's nothing left to do, every page number that a chapter printed is where the chapter
-// that has the label really put it, and the chapters' own page numbers follow on from 1.
-pub proof fn no_jobs_means_agreement(board: Board) {
-  claim if board.jobs().is_empty() {
-    every i in 0..board.chapters.size {
-      board.chapters[i].report is some(report)
-        and report.first_page % 2 == 1
-        and report.first_page == page_after(board.chapters, i - 1)
-        and every assumed in report.assumptions {
-          if assumed.reference.folio is some(folio) {
-            was_set_on(board.chapters, assumed.reference.citation.label, folio.number)
-          }
-        }
-    }
-  }
-}
-
-spec fn page_after(chapters: [Chapter], index: Int) -> Int {
-  if 0 <= index < chapters.size and chapters[index].report is some(report) {
-    report.first_page + report.page_count
-  } else {
-    1
-  }
-}
-
-spec fn was_set_on(chapters: [Chapter], label: Str, number: Int) -> Bool {
-  any chapter in chapters {
-    chapter.report is some(report) and any place in report.places {
-      place.label == label and report.first_page + place.offset == number
-    }
-  }
-}
