@@ -97,7 +97,13 @@ pub fn Board.new(take chapters: List<Chapter>) -> Board {
 }
 
 // Takes in a newer report on one chapter. Returns false if it can't, as after an edit to the
-// chapter's labels. The index's entries stay as they were, until the next board.
+// chapter's labels.
+//
+// First pages and labels are then current, but `entries` stays as it was, since working it out
+// takes every mark in the book. That's safe because an updated board is only used for reflowing,
+// which never takes the reports to agree. A chapter that's laid out on old entries has them in its
+// report, so the next round's board, which is new, finds it stale. The book is only published from
+// a new board too.
 pub fn Board.update(edit self, index: Size, report: Report) -> Bool {
   require index < @chapters.size
   claim @chapters.size == (old @chapters).size
@@ -168,7 +174,7 @@ fn find_marks(chapters: [Chapter], first_pages: [Size]) -> List<Sighting> {
   found
 }
 
-fn Board.staleness(self, index: Size) -> Reason? {
+pub fn Board.staleness(self, index: Size) -> Reason? {
   require index < @chapters.size
   claim (result is none) == is_current(self, index)
 
@@ -208,33 +214,4 @@ pub fn Board.jobs(self) -> List<Job> {
 
   // An index waits for the other chapters, whose marks may yet move, or move back.
   if misplaced.is_empty() { indexed } else { misplaced }
-}
-
-// Returns the first chapter from `start` on that's stale in a way that may move its own text, and
-// so may make others stale in turn. The rest of those that moved only need new numbers.
-pub fn Board.next_reflow(self, start: Size, edition: Digest) -> Job? {
-  claim if result is some(job) {
-    start <= job.index < @chapters.size and not is_current(self, job.index)
-  }
-
-  for index in start..@chapters.size {
-    reason = @staleness(index) else continue
-    if reason is :moved | :target_moved(_) and not @keeps_its_slots(index, edition) {
-      return Job { index, reason }
-    }
-  }
-
-  none
-}
-
-// Returns true if the chapter's next layout would give each reference the room that it has now.
-fn Board.keeps_its_slots(self, index: Size, edition: Digest) -> Bool {
-  report = @chapters[index].report_to_carry_on(edition) else return false
-  shift = @first_pages[index] - report.first_page
-  report.assumptions.all(assumed => {
-    printed_on = assumed.printed_on.map(here => Folio { ..here, number: here.number + shift })
-    printed =
-      assumed.reference.citation.words(@folio_of(assumed.reference.citation.label), printed_on)
-    assumed.slot.fitted(printed.size) == assumed.slot
-  })
 }

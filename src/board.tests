@@ -6,7 +6,7 @@ import ./terms { IndexMark }
 
 const format = Format { width: 20, lines: 4, numerals: :arabic }
 
-fn reported(first_page: Int, page_count: PageCount) -> Report {
+pub fn reported(first_page: Int, page_count: PageCount) -> Report {
   Report {
     source: "text",
     format,
@@ -18,12 +18,21 @@ fn reported(first_page: Int, page_count: PageCount) -> Report {
   }
 }
 
-fn assuming(label: Str, number: Int?, serial: Size? = none) -> Assumption {
+pub fn assuming(label: Str, number: Int?, serial: Size? = none) -> Assumption {
   folio = number.map(n => Folio { number: n, numerals: :arabic })
   Assumption { reference: Reference { citation: Citation { label, serial }, folio }, slot: Slot {} }
 }
 
-fn board_of(posted: [Report?]) -> Board {
+pub fn labeled(label: Str, page_count: PageCount, offset: Size) -> Report {
+  Report { ..reported(1, page_count), places: [Place { label, offset }] }
+}
+
+fn marking(first_page: Int, offset: Size) -> Report {
+  mark = IndexMark { kind: :here, written: "rain" }
+  Report { ..reported(first_page, 2), marks: [MarkPlace { mark, offset }] }
+}
+
+pub fn board_of(posted: [Report?]) -> Board {
   Board(posted.map(report => Chapter { name: "a", source: "text", format, report }))
 }
 
@@ -57,11 +66,6 @@ test "a reference to a label that's nowhere isn't redone for ever" {
   expect board_of([citing]).jobs().is_empty()
 }
 
-fn marking(first_page: Int, offset: Size) -> Report {
-  mark = IndexMark { kind: :here, written: "rain" }
-  Report { ..reported(first_page, 2), marks: [MarkPlace { mark, offset }] }
-}
-
 test "a chapter's marks move with it, even before it's laid out again" {
   entries = board_of([marking(1, 1), reported(3, 4), marking(5, 0)]).entries
   expect entries.size == 1 and entries[0].runs.map(run => run.first) == [2, 7]
@@ -75,10 +79,6 @@ test "an index is redone when the entries change, once the other chapters agree"
     == [Job { index: 2, reason: :moved }]
 }
 
-fn labeled(label: Str, page_count: PageCount, offset: Size) -> Report {
-  Report { ..reported(1, page_count), places: [Place { label, offset }] }
-}
-
 test "a board that's updated is as if the newer report had been read with the others" {
   var posted: List<Report?> = [labeled("x", 2, 0), labeled("y", 4, 3), labeled("z", 2, 1)]
   var view = board_of(posted)
@@ -89,28 +89,4 @@ test "a board that's updated is as if the newer report had been read with the ot
   expect view == board_of(posted)
 
   expect not view.update(index, labeled("other", 8, 0)) and view == board_of(posted)
-}
-
-test "a stale chapter only has to be reflowed if a reference needs other room" {
-  // Page 9 has grown a digit, and page 3 hasn't.
-  citing = Report { ..reported(1, 2), assumptions: [assuming("x", 9)] }
-  view =
-    board_of([citing, labeled("x", 8, 7), Report { ..citing, assumptions: [assuming("y", 3)] }])
-  expect view.next_reflow(0, "") == Job { index: 0, reason: :target_moved("x") }
-  expect view.next_reflow(1, "") is none and view.jobs().size == 3
-
-  // An edit gives back any reserved room.
-  expect view.next_reflow(1, "edited") == Job { index: 1, reason: :moved }
-}
-
-test "a \{where:NAME} that moves along with its label needs no other room" {
-  opposite = Assumption {
-    ..assuming("x", 2, serial: 0),
-    slot: Slot { width: 8 },
-    printed_on: Folio { number: 3, numerals: :arabic },
-  }
-
-  citing = Report { ..reported(3, 2), assumptions: [opposite] }
-  expect board_of([labeled("x", 4, 3), citing]).next_reflow(0, "") is none
-  expect board_of([labeled("x", 4, 2), citing]).next_reflow(0, "")?.index == 1
 }

@@ -45,9 +45,7 @@ claim never uses files except [
 
 claim never uses Exchange.post except [Worker.attempt]
 claim never uses Exchange.publish except [Worker.confirm]
-claim never uses Worker.attempt except [Worker.attempt_all, Worker.reflow_in_order]
-claim never uses Worker.attempt_all except [Worker.work_one_round]
-claim never uses Worker.reflow_in_order except [Worker.work_one_round]
+claim never uses Worker.attempt except [Worker.work_one_round]
 
 fn run(action: Action) {
   match action {

@@ -9,6 +9,7 @@ import ./galleys { Galley }
 import ./labels
 import ./manuscript { BookError, Manuscript }
 import ./markup
+import ./reflowing
 import ./reports { Digest }
 
 pub type Worker { book_folder: Path, exchange: Exchange, news: Stream }
@@ -25,7 +26,7 @@ pub data Settled {
 }
 
 // An ordinary book has no more text to move after this many rounds, and until then it's quicker to
-// lay out its chapters side by side than in order.
+// lay out its chapters side by side than to reflow them in order.
 const usual_rounds = 6
 
 type RoundEnd = all_agree | look_again | all_claimed(first: Text)
@@ -65,40 +66,40 @@ fn Worker.work_one_round(self, is_slow: Bool) -> RoundEnd {
   claim before manuscript.read(_) { Exchange.begin_round returned _ }
   claim before Exchange.read_report(_, _) { Exchange.begin_round returned _ }
 
-  // The work starts from a board of the book as it was just read.
-  claim before Worker.attempt_all(_, _, seen, counted_in) {
-    last manuscript.read returned reading
+  // A chapter is only laid out if it's stale, by a board of the book as it was just read. That only
+  // changes while reflowing, by taking in reports that have been read since.
+  claim before Worker.attempt(_, _, seen, job, counted_in) {
+    not board.is_current(seen, job.index)
+      and last manuscript.read returned reading
       and counted_in == reading.edition()
       and last board_of(asked, _) returned made
       and asked == reading
-      and identical(made, seen)
-  }
-
-  claim before Worker.reflow_in_order(_, _, seen, counted_in) {
-    last manuscript.read returned reading
-      and counted_in == reading.edition()
-      and last board_of(asked, _) returned made
-      and asked == reading
-      and identical(made, seen)
+      and (identical(seen, made)
+        or (last reflowing.next_job returned some(_) and has_only_taken_in_reports(seen, made)))
   }
 
   round = @exchange.begin_round()
   written = manuscript.read(@book_folder)
   view = board_of(written, written.sources.map(source => @exchange.read_report(source.name)))
   edition = written.edition()
-  if is_slow and view.next_reflow(0, edition) is not none {
-    @reflow_in_order(round, view, edition)
+  if is_slow and reflowing.next_job(view, 0, edition) is not none {
+    @reflow_chapters(round, view, edition)
   } else {
     @attempt_all(round, view, edition)
   }
 }
 
-fn Worker.attempt_all(self, round: Round, view: Board, edition: Digest) -> RoundEnd {
-  // A chapter is only laid out if it's stale.
-  claim before Worker.attempt(_, _, seen, job, counted_in) {
-    not board.is_current(seen, job.index) and identical(seen, view) and counted_in == edition
+spec fn has_only_taken_in_reports(later: Board, earlier: Board) -> Bool {
+  later.chapters.size == earlier.chapters.size and every i, was in earlier.chapters {
+    later.chapters[i] == was
+      or any Exchange.read_report(_, name) returned found {
+        name == was.name and later.chapters[i] == Chapter { ..was, report: found }
+      }
   }
+}
 
+// Lays out chapters side by side with the other workers, all on the same board.
+fn Worker.attempt_all(self, round: Round, view: Board, edition: Digest) -> RoundEnd {
   jobs = view.jobs()
   first = jobs.first() else return :all_agree
   var has_news = false
@@ -109,28 +110,16 @@ fn Worker.attempt_all(self, round: Round, view: Board, edition: Digest) -> Round
   if has_news { :look_again } else { :all_claimed(view.chapters[first.index].name) }
 }
 
-// If each chapter's layout decides the next one's, a round only puts one more of them right, and
-// moves all the rest. So this takes each new report into account before it goes on, and leaves the
-// chapters that only need new numbers for later.
-fn Worker.reflow_in_order(self, round: Round, first_view: Board, edition: Digest) -> RoundEnd {
-  // A chapter is only laid out if it's stale.
-  claim before Worker.attempt(_, _, seen, job, counted_in) {
-    not board.is_current(seen, job.index) and counted_in == edition
-  }
-
-  // The board only changes by taking in reports that have been read since.
-  claim before Worker.attempt(_, _, seen, _, _) {
-    seen.chapters.size == first_view.chapters.size and every i, was in first_view.chapters {
-      seen.chapters[i] == was
-        or any Exchange.read_report(_, name) returned found {
-          name == was.name and seen.chapters[i] == Chapter { ..was, report: found }
-        }
-    }
-  }
+// Lays out chapters one after another, and takes each new report into account before it goes on.
+fn Worker.reflow_chapters(self, round: Round, first_view: Board, edition: Digest) -> RoundEnd {
+  // Only a later round can find that the reports agree, since this board's entries may be old.
+  claim if succeeds { result is not :all_agree }
 
   var view = copy first_view, start = 0
   loop {
-    job = view.next_reflow(start, edition) else return :look_again
+    invariant has_only_taken_in_reports(view, first_view)
+
+    job = reflowing.next_job(view, start, edition) else return :look_again
     name = view.chapters[job.index].name
 
     // Going past another worker's chapter would be going on without its report.

@@ -27,7 +27,7 @@ test "an edit that's undone just after its chapter is set isn't left in the book
   expect io.read_text(this_worker.settle().book_file).words().list() == ["Kept", "1", "2"]
 }
 
-test "an edit to a chapter's labels ends the work in order, and isn't missed" {
+test "an edit to a chapter's labels ends the reflowing, and isn't missed" {
   Fs.files["bk/a"] = `{page:x}`.bytes
   this_worker = Worker("bk")
   _ = this_worker.work_one_round(is_slow: false)
@@ -38,7 +38,7 @@ test "an edit to a chapter's labels ends the work in order, and isn't missed" {
 
   Fs.files["bk/a"] = `{page:x}{label:x}`.bytes
   _ = this_worker.work_one_round(is_slow: false)
-  expect this_worker.reflow_in_order(round, view, "another edition") is :look_again
+  expect this_worker.reflow_chapters(round, view, "another edition") is :look_again
   _ = take round
 
   expect io.read_text(this_worker.settle().book_file).words().list() == ["1", "1", "2"]
