@@ -18,68 +18,100 @@ pub LinkError is Shown {
   }
 }
 
-// Where a path leads. `outside` has what was left of it then, which begins with a slash if it's
-// absolute. `unknown` is for a missing file, a loop or any other failure, which reading will
-// report.
-type End = inside | outside(Text) | unknown
+// How a link leaves the book's folder, and the names that are left of its path then.
+data Exit { by: Way, names: List<Text> }
+type Way = parent_folder | absolute_path
+
+// Where a path leads. `unknown` is for a missing file, a loop or any other failure, which reading
+// will report.
+type End = inside | outside(Exit) | unknown
+
+// Which file the path is for, since they have different rules.
+type Role = chapter | contents
 
 // Linux gives up on a path after this many.
 const most_links = 40
 
-// Links that name each other could keep the guessing going for ever.
-const most_guesses = 1000
+// Links that name each other could keep the search for a way back going for ever.
+const most_paths = 1000
 
-// A chapter's path may not leave the book's folder at any point. But an absolute link may name that
-// folder as the command line did, which can be by way of another link.
 pub fn check_chapter(book: Path, name: Str, path: Path) {
-  given = names_in(book.display()).filter(part => part != "..")
-  is_out = leads_out(book, name, path, (rest, before) => {
-    rest.starts_with("/") and not given.is_empty() and before.last_items(given.size) == given
-  })
-
-  if not is_out { return }
+  if is_allowed(book, name, path, :chapter) { return }
   (folder, file) = name.cut_last('/')
   is_in_linked_folder = file is not none and follow(book, folder) is :outside(_)
   fail LinkError { path: path.display(), is_in_linked_folder }
 }
 
-// book.json's may leave it and come back by any way, as ../book/print.json does.
 pub fn check_contents(book: Path, path: Path) {
-  if leads_out(book, "book.json", path, (_, _) => true) {
-    fail LinkError { path: path.display(), is_in_linked_folder: false }
+  if is_allowed(book, "book.json", path, :contents) { return }
+  fail LinkError { path: path.display(), is_in_linked_folder: false }
+}
+
+// A link that leaves the book is refused, unless it comes back. Only the runtime can tell that, and
+// it prints its advice if the answer is no. So it's only asked about a link that seems to.
+fn is_allowed(book: Path, name: Str, path: Path, role: Role) -> Bool {
+  match follow(book, name) {
+    :inside | :unknown => true
+    :outside(exit) => seems_to_come_back(book, name, exit, role) and really_comes_back(book, path)
   }
 }
 
-// A way back in can't be seen from here. So if the rest of the path is that of a file in the book,
-// after names that `may_be_book`, the limits have to be asked after all.
-fn leads_out(book: Path, name: Str, path: Path, may_be_book: fn(Str, [Text]) -> Bool) -> Bool {
-  var guesses: List<Text> = [name], tried = 0
-  while tried < min(guesses.size, most_guesses) {
-    match follow(book, guesses[tried]) {
-      :inside | :unknown if tried == 0 => return false
-      :inside =>
-        return not (io.is_within(path, book) catch io.Error { reason: :denied, .. } { false })
-      :unknown => {}
-      :outside(rest) => {
-        names = names_in(rest)
-        for i in 1..names.size {
-          if may_be_book(rest, names[..i]) { _ = guesses.push_unique(names[i..].join("/")) }
-        }
+// Returns true if the link would lead to a file in the book, were it to come back in one of the
+// ways that its role allows. Another link may take it out again on the way.
+fn seems_to_come_back(book: Path, name: Str, take first_exit: Exit, role: Role) -> Bool {
+  var exits: List<Exit> = [first_exit], followed = Set.of([Text(name)])
+  while not exits.is_empty() {
+    for guess in ways_back(book, exits.remove(0), role) {
+      if not followed.add(guess) { continue }
+      if followed.size > most_paths { return false }
+      match follow(book, guess) {
+        :inside => return true
+        :outside(exit) => exits.push(exit)
+        :unknown => {}
       }
     }
-
-    tried += 1
   }
 
-  true
+  false
 }
 
+// Returns the rest of the path after each folder that may be the book's.
+fn ways_back(book: Path, exit: Exit, role: Role) -> List<Text> {
+  var guesses = List<Text>()
+  for i in 1..exit.names.size {
+    may_be_book = match role {
+      // book.json may leave the book's folder and come back by any way, as ../book/print.json does.
+      :contents => true
+
+      // A chapter may not leave it at any point. But an absolute link may name that folder as the
+      // command line did, which can be by way of another link.
+      :chapter => exit.by is :absolute_path and ends_as_given(exit.names[..i], book)
+    }
+
+    if may_be_book { guesses.push(exit.names[i..].join("/")) }
+  }
+
+  guesses
+}
+
+// Returns true if the folder's last names are those that the command line gave for the book.
+fn ends_as_given(folder: [Text], book: Path) -> Bool {
+  given = names_in(book.display()).filter(name => name != "..")
+  not given.is_empty() and folder.last_items(given.size) == given
+}
+
+// The limits deny a path that ends outside the book.
+fn really_comes_back(book: Path, path: Path) -> Bool {
+  io.is_within(path, book) catch io.Error { reason: :denied, .. } { false }
+}
+
+// Follows a path below the book's folder, link by link, as far as it stays there.
 fn follow(book: Path, path: Str) -> End {
   var passed = List<Text>(), ahead = names_in(path), link_count = 0
   while not ahead.is_empty() {
     name = ahead.remove(0)
     if name == ".." {
-      if passed.pop() is none { return :outside(ahead.join("/")) }
+      if passed.pop() is none { return :outside(Exit { by: :parent_folder, names: ahead }) }
       continue
     }
 
@@ -94,7 +126,8 @@ fn follow(book: Path, path: Str) -> End {
     target = system.decode_file_name(file_details.link_target(here) catch _ { return :unknown })
     var names = names_in(target)
     if target.starts_with("/") {
-      names = below(book, names) else return :outside("/{(names + ahead).join("/")}")
+      names =
+        below(book, names) else return :outside(Exit { by: :absolute_path, names: names + ahead })
       passed.clear()
     }
 
