@@ -54,7 +54,7 @@ test "a gap, an overlap or a chapter that opens on the left is refused" {
 
 // The book has a mark on page 2, a true index before it, and these items after it.
 fn index_checked_with(items: [Item]) -> List<Text>? {
-  marked = page(2, [:mark(IndexMark { kind: :here, written: "rain" })])
+  marked = page(2, [:index_mark(IndexMark { kind: :here, written: "rain" })])
   bound = bind([[page(1, [:index, :entry("rain, 2")]), marked, page(3, items), page(4)]])
   (bound else panic("it has no references")).checked_index(20)
 }
@@ -65,5 +65,5 @@ test "each index has to have just the lines that the marks on the pages call for
   expect index_checked_with([:index, :entry("rain, 3")]) is none
   expect index_checked_with([:index]) is none
   expect index_checked_with([:entry("snow, 1")]) is none
-  expect index_checked_with([:mark(IndexMark { kind: :here, written: "rain" })]) is none
+  expect index_checked_with([:index_mark(IndexMark { kind: :here, written: "rain" })]) is none
 }

@@ -90,7 +90,7 @@ pub fn fit(
 
 fn ends_with_mark(block: Block) -> Bool {
   block.words.any(word => {
-    word.find(:index) is some(at) and word[at..].any(piece => piece is :mark(_))
+    word.find(:index) is some(at) and word[at..].any(piece => piece is :index_mark(_))
   })
 }
 

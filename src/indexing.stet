@@ -12,7 +12,7 @@ pub data Entry { term: Term, runs: List<Run> }
 
 pub spec fn sightings(set: [Page]) -> [Sighting] {
   set.flat_map(page => page.items.flat_map(item => {
-    if item is :mark(mark) { [Sighting { mark, folio: page.folio }] } else { [] }
+    if item is :index_mark(mark) { [Sighting { mark, folio: page.folio }] } else { [] }
   }))
 }
 
@@ -76,7 +76,7 @@ pub fn marks_on(set: [Page]) -> List<Sighting> {
   var marks = List<Sighting>()
   for page in set {
     for item in page.items {
-      if item is :mark(mark) { marks.push(Sighting { mark, folio: page.folio }) }
+      if item is :index_mark(mark) { marks.push(Sighting { mark, folio: page.folio }) }
     }
   }
 

@@ -2,7 +2,7 @@
 import unicode
 import ./citations { Citation }
 import ./folios { Folio }
-import ./ink { Mark }
+import ./ink { Ink }
 import ./markup { Piece, Word }
 import ./pages { Columns, Item, Reference }
 import ./slots { Slot }
@@ -19,9 +19,9 @@ pub data Line { items: List<Item> = [], width: Int = 0, word: Size = 0 }
 
 type Breaker { width: Columns, finished: List<Line> = [], line: Line = Line {}, word: Size = 0 }
 
-pub spec fn ink_of(broken: [Line]) -> [Mark] { broken.flat_map(line => ink.of_items(line.items)) }
+pub spec fn ink_of(broken: [Line]) -> [Ink] { broken.flat_map(line => ink.of_items(line.items)) }
 
-spec fn ink_so_far(breaker: Breaker) -> [Mark] {
+spec fn ink_so_far(breaker: Breaker) -> [Ink] {
   ink_of(breaker.finished) + ink.of_items(breaker.line.items)
 }
 
@@ -29,7 +29,7 @@ spec fn ink_so_far(breaker: Breaker) -> [Mark] {
 pub spec fn fits(word: [Piece], width: Int, inserts: Inserts) -> Bool {
   word.sum(piece => match piece {
     :text(text) => unicode.display_width(text)
-    :label(_) | :mark(_) | :index => 0
+    :label(_) | :index_mark(_) | :index => 0
     :reference(citation) => inserts.get(citation)?.slot.width else 0
   }) <= width
 }
@@ -169,7 +169,7 @@ fn Line.add(edit self, piece: Piece, inserts: Inserts) {
   match piece {
     :text(text) => @add_text(text, unicode.display_width(text))
     :label(name) => @items.push(:label(name))
-    :mark(mark) => @items.push(:mark(mark))
+    :index_mark(mark) => @items.push(:index_mark(mark))
     :index => @items.push(:index)
     :reference(citation) => {
       insert = insert_for(citation, inserts)
@@ -193,7 +193,7 @@ pub fn width_of_word(word: Word, inserts: Inserts) -> Int {
 fn width_of(piece: Piece, inserts: Inserts) -> Int {
   match piece {
     :text(text) => unicode.display_width(text)
-    :label(_) | :mark(_) | :index => 0
+    :label(_) | :index_mark(_) | :index => 0
     :reference(citation) => insert_for(citation, inserts).slot.width
   }
 }

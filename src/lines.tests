@@ -17,7 +17,7 @@ fn show(item: Item) -> Text {
     :text(text) | :entry(text) | :underline(text) => text
     :index => "<index>"
     :label(name) => "<{name}>"
-    :mark(mark) => "<{mark.written}>"
+    :index_mark(mark) => "<{mark.written}>"
     :reference(reference) => reference.citation.words(reference.folio, label_page)
     :line_end => "\n"
   }

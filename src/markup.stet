@@ -1,11 +1,11 @@
 // Reads a chapter's plain text into headings and paragraphs, with their labels, references and
-// index marks.
+// index marks. Anything in braces is a tag, and only those that list a page in the index are marks.
 import unicode
 import ./citations { Citation }
-import ./ink { Mark, spaceless }
+import ./ink { Ink, spaceless }
 import ./terms { IndexMark, Kind, Term }
 
-pub type Piece = text(Str) | label(Str) | reference(Citation) | mark(IndexMark) | index
+pub type Piece = text(Str) | label(Str) | reference(Citation) | index_mark(IndexMark) | index
 
 // Pieces with no space between them, which stay on one line if they can.
 pub type Word = List<Piece>
@@ -17,7 +17,7 @@ pub data Block { style: Style, words: List<Word> }
 pub table Mistake   | message: LogLine {
   not_utf8          | "the text isn't UTF-8"
   control_character | "the text has a control character"
-  bad_mark          | "expected \{label:NAME}, \{page:NAME}, \{where:NAME}, \{index:TERM}, \{index-from:TERM}, \{index-to:TERM}, \{index}, or \{\{ for a brace"
+  bad_tag           | "expected \{label:NAME}, \{page:NAME}, \{where:NAME}, \{index:TERM}, \{index-from:TERM}, \{index-to:TERM}, \{index}, or \{\{ for a brace"
   bad_name          | "a label's name is made of letters, digits, '-', '_' and '.'"
   bad_index_mark    | "expected \{index:TERM}, \{index-from:TERM} or \{index-to:TERM}, or \{index} on a line of its own"
   unclosed_mark     | "an index mark has to be closed on its line"
@@ -79,26 +79,26 @@ spec fn can_be_seen(word: [u8]) -> Bool {
 
   (plain, after_brace) = word.cut('{')
   if plain.utf8() is some(text) and is_visible(:text(text)) { return true }
-  marked = after_brace else return false
-  if marked.starts_with("\{") { return true }
-  (mark, some(after)) = marked.cut('}') else return false
-  mark.starts_with("page:") or mark.starts_with("where:") or can_be_seen(after)
+  opened = after_brace else return false
+  if opened.starts_with("\{") { return true }
+  (tag, some(after)) = opened.cut('}') else return false
+  tag.starts_with("page:") or tag.starts_with("where:") or can_be_seen(after)
 }
 
 spec fn without_spacing(word: [u8]) -> [u8] {
   decreases word.size
 
   (plain, after_brace) = word.cut('{')
-  marked = after_brace else return unless_spacing(plain)
-  (mark, some(after)) = marked.cut('}') else return spaceless(word)
-  unless_spacing(plain) + "\{".bytes + spaceless(mark) + "}".bytes + without_spacing(after)
+  opened = after_brace else return unless_spacing(plain)
+  (tag, some(after)) = opened.cut('}') else return spaceless(word)
+  unless_spacing(plain) + "\{".bytes + spaceless(tag) + "}".bytes + without_spacing(after)
 }
 
 spec fn unless_spacing(plain: [u8]) -> [u8] {
   if plain.utf8() is some(text) and is_spacing(:text(text)) { [] } else { spaceless(plain) }
 }
 
-spec fn ink_so_far(parser: Parser) -> [Mark] {
+spec fn ink_so_far(parser: Parser) -> [Ink] {
   ink.of_blocks(parser.blocks) + ink.of_words(parser.words) + ink.of_word(parser.loose)
 }
 
@@ -165,7 +165,7 @@ fn Parser.add_index(edit self) {
   @end_block(:paragraph)
   @words.push(replace(edit @loose, []) + [Piece.index])
   @end_block(:index)
-  prove ink_so_far(self) == ink_so_far(old self) + [Mark.index]
+  prove ink_so_far(self) == ink_so_far(old self) + [Ink.index]
 }
 
 fn Parser.add_heading(edit self, style: Style, line: Str) {
@@ -240,7 +240,7 @@ fn first_word_size(text: [u8]) -> Size {
 
 fn track_spans(edit open_spans: Map<Term, Int>, word: Word, line_number: Int) {
   for piece in word {
-    :mark(mark) = piece else continue
+    :index_mark(mark) = piece else continue
     match mark.kind {
       :here => {}
       :from => {
@@ -256,7 +256,7 @@ fn track_spans(edit open_spans: Map<Term, Int>, word: Word, line_number: Int) {
 fn is_visible(piece: Piece) -> Bool {
   match piece {
     :text(text) => not text.chars.all(is_invisible)
-    :label(_) | :mark(_) => false
+    :label(_) | :index_mark(_) => false
     :reference(_) | :index => true
   }
 }
@@ -327,20 +327,20 @@ fn parse_word(text: Str, edit next_serial: Size) -> Word {
     if not plain.is_empty() { pieces.push(:text(plain)) }
     prove spelling_without_spacing(pieces) == with_plain
     prove spelling(pieces) + spaceless(rest.bytes[plain.size..]) == spaceless(text)
-    marked = after_brace else return pieces
-    prove spelling(pieces) + "\{".bytes + spaceless(marked) == spaceless(text)
-    if marked.strip_prefix("\{") is some(after) {
+    opened = after_brace else return pieces
+    prove spelling(pieces) + "\{".bytes + spaceless(opened) == spaceless(text)
+    if opened.strip_prefix("\{") is some(after) {
       pieces.push(:text("\{"))
       prove ink.spelled(ink.of_text("\{")) == "\{\{".bytes
       prove spelling(pieces) + spaceless(after) == spaceless(text)
       rest = after
     } else {
-      (mark, some(after)) = marked.cut('}') else {
-        fail if marked.starts_with("index") { Mistake.unclosed_mark } else { Mistake.bad_mark }
+      (tag, some(after)) = opened.cut('}') else {
+        fail if opened.starts_with("index") { Mistake.unclosed_mark } else { Mistake.bad_tag }
       }
 
-      prove marked.bytes == mark.bytes + "}".bytes + after.bytes
-      pieces.push(parse_mark(mark, edit next_serial))
+      prove opened.bytes == tag.bytes + "}".bytes + after.bytes
+      pieces.push(parse_tag(tag, edit next_serial))
       prove spelling_without_spacing(pieces) == with_plain + spelling([pieces[pieces.size - 1]])
       prove spelling(pieces) + spaceless(after) == spaceless(text)
       rest = after
@@ -358,20 +358,20 @@ proof fn is_spelled_as_it_is(plain: [u8]) {
   claim if not plain.has('{') { ink.spelled(ink.of_text(plain)) == spaceless(plain) }
 }
 
-fn parse_mark(mark: Str, edit next_serial: Size) -> Piece {
+fn parse_tag(tag: Str, edit next_serial: Size) -> Piece {
   claim if succeeds {
     result is not :text(_)
-      and is_visible(result) == (mark.starts_with("page:") or mark.starts_with("where:"))
+      and is_visible(result) == (tag.starts_with("page:") or tag.starts_with("where:"))
   }
 
   claim if succeeds {
-    ink.spelled(ink.of_piece(result)) == "\{".bytes + spaceless(mark) + "}".bytes
+    ink.spelled(ink.of_piece(result)) == "\{".bytes + spaceless(tag) + "}".bytes
   }
 
-  if mark == "index" { fail Mistake.index_not_alone }
-  if mark.starts_with("index") { return :mark(parse_index_mark(mark)) }
-  (kind, some(name)) = mark.cut(':') else fail Mistake.bad_mark
-  if kind is not "label" | "page" | "where" { fail Mistake.bad_mark }
+  if tag == "index" { fail Mistake.index_not_alone }
+  if tag.starts_with("index") { return :index_mark(parse_index_mark(tag)) }
+  (kind, some(name)) = tag.cut(':') else fail Mistake.bad_tag
+  if kind is not "label" | "page" | "where" { fail Mistake.bad_tag }
   if name.is_empty() or not name.char_list().all(is_name_character) { fail Mistake.bad_name }
   if kind == "label" { return :label(name) }
   if kind == "page" { return :reference(Citation { label: name }) }

@@ -12,7 +12,7 @@ fn show(piece: Piece) -> Text {
     :text(text) => text
     :label(name) => "<{name}>"
     :reference(citation) => "[{citation.label}{citation.serial.map(n => "#{n}") else ""}]"
-    :mark(mark) => "<{mark.kind.name}:{mark.term().main}/{mark.term().sub else ""}>"
+    :index_mark(mark) => "<{mark.kind.name}:{mark.term().main}/{mark.term().sub else ""}>"
     :index => "INDEX"
   }
 }
@@ -23,7 +23,7 @@ test "blank lines and headings divide the text into blocks" {
   expect outline("").is_empty() and outline("\n# \n").is_empty()
 }
 
-test "marks may be part of a word" {
+test "tags may be part of a word" {
   expect outline(`(p.{page:a}-{page:b.2}) x{label:été} {{1,2}`)
     == [`paragraph: (p.[a]-[b.2]) x<été> {1,2}`]
 }
@@ -36,9 +36,9 @@ test "each \{where:NAME} has a serial number of its own" {
 
 test "\{where:NAME} has the same mistakes as \{page:NAME}" {
   (text, mistake) = each(
-    (`{where:x`, Mistake.bad_mark),
-    (`{where x}`, Mistake.bad_mark),
-    (`{where}`, Mistake.bad_mark),
+    (`{where:x`, Mistake.bad_tag),
+    (`{where x}`, Mistake.bad_tag),
+    (`{where}`, Mistake.bad_tag),
     (`{where:}`, Mistake.bad_name),
     (`{where:a,b}`, Mistake.bad_name),
   )
@@ -73,8 +73,8 @@ test "a direction mark that stands alone is kept, and goes with a word as a labe
 }
 
 test "a mistake is reported with its line" {
-  for mark in [`{pgae:x}`, `{page:x`, `{page x}`, `{}`, `{`] {
-    expect parse("a\n\n{mark}") fails SyntaxError { line_number: 3, mistake: :bad_mark }
+  for tag in [`{pgae:x}`, `{page:x`, `{page x}`, `{}`, `{`] {
+    expect parse("a\n\n{tag}") fails SyntaxError { line_number: 3, mistake: :bad_tag }
   }
 
   expect parse(`{label:}`) fails SyntaxError { line_number: 1, mistake: :bad_name }
@@ -180,16 +180,16 @@ test "a mark is read exactly when its term and subterm each have something to se
   mark = "\{{kind.keyword}:{written}}"
   if parts.all(part => part.any(glyph => glyph.is_seen)) {
     var next_serial: Size = 0
-    expect parse_word(mark, edit next_serial) == [Piece.mark(IndexMark { kind, written })]
+    expect parse_word(mark, edit next_serial) == [Piece.index_mark(IndexMark { kind, written })]
   } else {
     expect parse("a\nb{mark}") fails SyntaxError { line_number: 2, mistake: :empty_term }
   }
 }
 
-test "a message that says what's expected names the mark that was mistyped" {
+test "a message that says what's expected names the tag that was mistyped" {
   index_marks = Kind.all.map(kind => "\{{kind.keyword}:TERM}")
-  marks: List<Text> = [`{label:NAME}`, `{page:NAME}`, `{where:NAME}`, `{index}`]
-  for meant in marks + index_marks {
+  tags: List<Text> = [`{label:NAME}`, `{page:NAME}`, `{where:NAME}`, `{index}`]
+  for meant in tags + index_marks {
     for at in 1..meant.size {
       // One character is added, dropped or replaced.
       for (typo, dropped) in [("X", 0), (" ", 0), ("", 1), ("X", 1), (" ", 1)] {

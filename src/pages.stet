@@ -19,11 +19,13 @@ pub type Item =
   | text(Text)
   | label(Text)
   | reference(Reference)
-  | mark(IndexMark)
+  | index_mark(IndexMark)
   | index        // An index begins here.
   | entry(Text)  // One of its lines.
   | underline(Text)
   | line_end
+
+pub Item is Json { index_mark as "mark" }  // Saved galleys have that name.
 
 pub data Page { folio: Folio, items: List<Item> }
 
@@ -38,7 +40,7 @@ pub spec fn has_label(page: Page, label: Str) -> Bool {
 spec fn in_print(item: Item, here: Folio) -> [u8] {
   match item {
     :text(text) | :entry(text) | :underline(text) => text.bytes
-    :label(_) | :mark(_) | :index => []
+    :label(_) | :index_mark(_) | :index => []
     :reference(reference) => if reference.folio is some(folio) {
       if reference.citation.is_where() { folio.seen_from(here).bytes } else { folio.text().bytes }
     } else {
@@ -57,7 +59,7 @@ pub fn Page.text(self, width: Columns) -> Text {
   for item in @items {
     match item {
       :text(text) | :entry(text) | :underline(text) => printed.add(text)
-      :label(_) | :mark(_) | :index => {}
+      :label(_) | :index_mark(_) | :index => {}
       :reference(reference) => printed.add(reference.citation.words(reference.folio, @folio))
       :line_end => printed.add("\n")
     }

@@ -92,7 +92,7 @@ pub fn marks_in(set: [Page]) -> List<MarkPlace> {
   var marks = List<MarkPlace>()
   for offset, page in set {
     for item in page.items {
-      if item is :mark(mark) { marks.push(MarkPlace { mark, offset }) }
+      if item is :index_mark(mark) { marks.push(MarkPlace { mark, offset }) }
     }
   }
 

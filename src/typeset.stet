@@ -2,7 +2,7 @@
 part stretches
 
 import ./folios { Folio }
-import ./ink { Mark }
+import ./ink { Ink }
 import ./lines { Inserts, Line }
 import ./listing { IndexLine }
 import ./markup { Block, Piece, Style, Word }
@@ -14,8 +14,8 @@ data Row { items: List<Item>, keeps_with_next: Bool, word: Size? = none }
 
 fn Row.is_gap(self) -> Bool { @items.is_empty() }
 
-spec fn ink_of_rows(rows: [Row]) -> [Mark] { rows.flat_map(row => ink.of_items(row.items)) }
-spec fn ink_of_groups(groups: [List<Row>]) -> [Mark] { groups.flat_map(rows => ink_of_rows(rows)) }
+spec fn ink_of_rows(rows: [Row]) -> [Ink] { rows.flat_map(row => ink.of_items(row.items)) }
+spec fn ink_of_groups(groups: [List<Row>]) -> [Ink] { groups.flat_map(rows => ink_of_rows(rows)) }
 
 spec fn has_whole(rows: [Row], word: [Piece]) -> Bool {
   any row in rows { ink.has_word(row.items, word) }
@@ -165,7 +165,7 @@ fn index_rows(items: [Item], listed: [IndexLine]) -> List<Row> {
   last = listed.find_last_where(line => not line.is_spare()) else panic("an index has a word")
 
   // Room that's reserved above an index's only line mustn't move a mark, or it could flip for ever.
-  first = if items[..split].any(item => item is :mark(_)) { 0 } else { word }
+  first = if items[..split].any(item => item is :index_mark(_)) { 0 } else { word }
   var rows = List<Row>()
   for i, line in listed {
     invariant ink_of_rows(rows)

@@ -218,7 +218,7 @@ test "every label is set once, on the same line as the character that it goes wi
         expect name == "{line_of_label.size}"
         line_of_label.push(line)
       }
-      :underline(_) | :mark(_) | :index | :entry(_) => {}
+      :underline(_) | :index_mark(_) | :index | :entry(_) => {}
       :line_end => line += 1
     }
   }
@@ -231,7 +231,7 @@ test "a mark is set just as a label would be, whatever spaces its term holds" (s
   (text, _) = labeled_text(steps)
   marked = pages_of(text.replace(`{label:`, "\{index: a long\tterm ! ")).map(page => {
     items = page.items.map(item => {
-      if item is :mark(mark) { Item.label(mark.term().sub else "") } else { item }
+      if item is :index_mark(mark) { Item.label(mark.term().sub else "") } else { item }
     })
 
     Page { ..page, items }
@@ -250,7 +250,7 @@ fn with_index(source: Str, listed: [Str], height: Rows = 4) -> List<Text> {
         :text(text) | :entry(text) | :underline(text) => text
         :label(name) => "<{name}>"
         :line_end => "/"
-        :reference(_) | :mark(_) | :index => ""
+        :reference(_) | :index_mark(_) | :index => ""
       })
       .join("")
   })

@@ -41,7 +41,7 @@ test "build reports a mistake once, however many workers meet it" with scenarios
   })
 }
 
-test "the message for an unknown mark names all those that there are" with scenarios {
+test "the message for an unknown tag names all those that there are" with scenarios {
   with_book(() => {
     write_file(
       "bk/a",
@@ -49,8 +49,8 @@ test "the message for an unknown mark names all those that there are" with scena
     )
     ran = run_command("index bk")
     expect ran.exit_code == 1 and ran.stdout == ""
-    marks = `{label:NAME} {page:NAME} {where:NAME} {index:TERM} {index-from:TERM} {index-to:TERM}`
-    for mark in "{marks} \{index} \{\{".words() { expect ran.stderr.contains(mark) }
+    tags = `{label:NAME} {page:NAME} {where:NAME} {index:TERM} {index-from:TERM} {index-to:TERM}`
+    for tag in "{tags} \{index} \{\{".words() { expect ran.stderr.contains(tag) }
   })
 }
 
