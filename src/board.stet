@@ -24,7 +24,8 @@ pub type Board {
 // Why a chapter has to be laid out.
 pub type Reason = new | edited | reformatted | moved | target_moved(label: Text) | entries_changed
 
-pub data Job { index: Size, reason: Reason }
+// `position` counts chapters from 0.
+pub data Job { position: Size, reason: Reason }
 
 // The first chapter starts on page 1, and each of the others on the odd page after the one before.
 spec fn follow_on(chapters: [Chapter], first_pages: [Size]) -> Bool {
@@ -61,12 +62,12 @@ spec fn knows_every_label(chapters: [Chapter], homes: Map<Text, Home>) -> Bool {
 }
 
 // Nothing that the chapter's report assumed has changed.
-pub spec fn is_current(board: Board, index: Int) -> Bool {
-  0 <= index < board.chapters.size
-    and board.chapters[index].report is some(report)
-    and report.source == board.chapters[index].source
-    and report.format == board.chapters[index].format
-    and report.first_page == board.first_pages[index]
+pub spec fn is_current(board: Board, position: Int) -> Bool {
+  0 <= position < board.chapters.size
+    and board.chapters[position].report is some(report)
+    and report.source == board.chapters[position].source
+    and report.format == board.chapters[position].format
+    and report.first_page == board.first_pages[position]
     and (report.entries is none or report.entries == board.entries)
     and every assumed in report.assumptions {
       assumed.reference.folio == board.folio_of(assumed.reference.citation.label)
@@ -91,7 +92,7 @@ pub fn Board.new(take chapters: List<Chapter>) -> Board {
   claim result.chapters == old chapters
 
   first_pages = first_pages_of(chapters)
-  homes = find_labels(chapters)
+  homes = homes_of_labels(chapters)
   entries = indexing.entries_of(find_marks(chapters, first_pages))
   Board { chapters, first_pages, homes, entries }
 }
@@ -104,20 +105,20 @@ pub fn Board.new(take chapters: List<Chapter>) -> Board {
 // which never takes the reports to agree. A chapter that's laid out on old entries has them in its
 // report, so the next round's board, which is new, finds it stale. The book is only published from
 // a new board too.
-pub fn Board.update(edit self, index: Size, report: Report) -> Bool {
-  require index < @chapters.size
+pub fn Board.update(edit self, position: Size, report: Report) -> Bool {
+  require position < @chapters.size
   claim @chapters.size == (old @chapters).size
   claim every i, was in old @chapters {
-    @chapters[i] == if result and i == index { Chapter { ..was, report } } else { was }
+    @chapters[i] == if result and i == position { Chapter { ..was, report } } else { was }
   }
 
-  earlier = @chapters[index].report else return false
+  earlier = @chapters[position].report else return false
   if earlier.places.map(place => place.label) != report.places.map(place => place.label) {
     return false
   }
 
   has_resized = report.page_count != earlier.page_count
-  @chapters[index].report = report
+  @chapters[position].report = report
   if has_resized { @first_pages = first_pages_of(@chapters) }
   true
 }
@@ -146,7 +147,7 @@ fn first_pages_of(chapters: [Chapter]) -> List<Size> {
   first_pages
 }
 
-fn find_labels(chapters: [Chapter]) -> Map<Text, Home> {
+fn homes_of_labels(chapters: [Chapter]) -> Map<Text, Home> {
   claim every label, home in result { is_at(chapters, label, home) }
   claim knows_every_label(chapters, result)
 
@@ -174,15 +175,15 @@ fn find_marks(chapters: [Chapter], first_pages: [Size]) -> List<Sighting> {
   found
 }
 
-pub fn Board.staleness(self, index: Size) -> Reason? {
-  require index < @chapters.size
-  claim (result is none) == is_current(self, index)
+pub fn Board.staleness(self, position: Size) -> Reason? {
+  require position < @chapters.size
+  claim (result is none) == is_current(self, position)
 
-  chapter = @chapters[index]
+  chapter = @chapters[position]
   report = chapter.report else return :new
   if report.source != chapter.source { return :edited }
   if report.format != chapter.format { return :reformatted }
-  if report.first_page != @first_pages[index] { return :moved }
+  if report.first_page != @first_pages[position] { return :moved }
   if report.entries is some(listed) and listed != @entries { return :entries_changed }
   wrong = try report.assumptions.first_where(assumed => {
     assumed.reference.folio != @folio_of(assumed.reference.citation.label)
@@ -194,18 +195,18 @@ pub fn Board.staleness(self, index: Size) -> Reason? {
 // Returns the chapters to lay out next. There are none once all the reports agree.
 pub fn Board.jobs(self) -> List<Job> {
   claim every job in result {
-    job.index < @chapters.size and not is_current(self, job.index)
+    job.position < @chapters.size and not is_current(self, job.position)
   }
 
   claim result.is_empty() == every i in 0..@chapters.size { is_current(self, i) }
 
   var unmeasured = List<Job>(), misplaced = List<Job>(), indexed = List<Job>()
-  for index in 0..@chapters.size {
-    reason = @staleness(index) else continue
+  for position in 0..@chapters.size {
+    reason = @staleness(position) else continue
     match reason {
-      :new | :edited | :reformatted => unmeasured.push(Job { index, reason })
-      _ if @chapters[index].report?.entries is not none => indexed.push(Job { index, reason })
-      :moved | :target_moved(_) | :entries_changed => misplaced.push(Job { index, reason })
+      :new | :edited | :reformatted => unmeasured.push(Job { position, reason })
+      _ if @chapters[position].report?.entries is not none => indexed.push(Job { position, reason })
+      :moved | :target_moved(_) | :entries_changed => misplaced.push(Job { position, reason })
     }
   }
 

@@ -40,7 +40,7 @@ test "a chapter that grows moves only those after it" {
   expect board_of([reported(1, 2), reported(3, 4), reported(7, 2)]).jobs().is_empty()
   grown = board_of([reported(1, 2), reported(3, 6), reported(7, 2)])
   expect grown.first_pages == [1, 3, 9]
-  expect grown.jobs() == [Job { index: 2, reason: :moved }]
+  expect grown.jobs() == [Job { position: 2, reason: :moved }]
 }
 
 test "chapters of unknown length come before those that have only moved" {
@@ -55,7 +55,7 @@ test "a chapter is redone when a label that it refers to moves, appears or goes"
   citing = Report { ..reported(1, 2), assumptions: [assuming("x", 4)] }
   expect board_of([citing, target]).jobs().is_empty()
 
-  redo = [Job { index: 0, reason: :target_moved("x") }]
+  redo = [Job { position: 0, reason: :target_moved("x") }]
   expect board_of([Report { ..citing, assumptions: [assuming("x", 3)] }, target]).jobs() == redo
   expect board_of([Report { ..citing, assumptions: [assuming("x", none)] }, target]).jobs() == redo
   expect board_of([citing, reported(3, 2)]).jobs() == redo
@@ -74,19 +74,20 @@ test "a chapter's marks move with it, even before it's laid out again" {
 test "an index is redone when the entries change, once the other chapters agree" {
   listing = Report { ..reported(3, 2), entries: board_of([marking(1, 0)]).entries }
   expect board_of([marking(1, 0), listing]).jobs().is_empty()
-  expect board_of([marking(1, 1), listing]).jobs() == [Job { index: 1, reason: :entries_changed }]
+  expect board_of([marking(1, 1), listing]).jobs()
+    == [Job { position: 1, reason: :entries_changed }]
   expect board_of([marking(1, 1), listing, reported(9, 2)]).jobs()
-    == [Job { index: 2, reason: :moved }]
+    == [Job { position: 2, reason: :moved }]
 }
 
 test "a board that's updated is as if the newer report had been read with the others" {
   var posted: List<Report?> = [labeled("x", 2, 0), labeled("y", 4, 3), labeled("z", 2, 1)]
   var view = board_of(posted)
-  index = each(0..3)
-  newer = labeled(["x", "y", "z"][index], each(2, 6), each(0, 1))
-  expect view.update(index, newer)
-  posted[index] = newer
+  position = each(0..3)
+  newer = labeled(["x", "y", "z"][position], each(2, 6), each(0, 1))
+  expect view.update(position, newer)
+  posted[position] = newer
   expect view == board_of(posted)
 
-  expect not view.update(index, labeled("other", 8, 0)) and view == board_of(posted)
+  expect not view.update(position, labeled("other", 8, 0)) and view == board_of(posted)
 }

@@ -6,18 +6,18 @@ import ./listing
 import ./pages { Columns, Page, has_label }
 import ./terms { Term }
 
-// `openings` has the index of each chapter's first page.
+// `openings` has the position of each chapter's first page.
 pub type Book { pub readonly pages: List<Page>, pub readonly openings: List<Size> }
   claim has_no_gaps(@pages)
   claim opens_on_the_right(@pages, @openings)
   claim has_true_references(@pages)
 
 spec fn has_no_gaps(set: [Page]) -> Bool {
-  every index, page in set { page.folio.number == index + 1 }
+  every position, page in set { page.folio.number == position + 1 }
 }
 
 spec fn opens_on_the_right(set: [Page], openings: [Size]) -> Bool {
-  every index in openings { index < set.size and set[index].folio.number % 2 == 1 }
+  every position in openings { position < set.size and set[position].folio.number % 2 == 1 }
 }
 
 // Each reference prints the folio of a page that has its label.
@@ -87,8 +87,8 @@ pub fn bind(take chapters: List<List<Page>>) -> Book? {
     set.append(chapter)
   }
 
-  if not every index, page in set { page.folio.number == index + 1 } { return none }
-  if not openings.all(index => index < set.size and index % 2 == 0) { return none }
+  if not every position, page in set { page.folio.number == position + 1 } { return none }
+  if not openings.all(position => position < set.size and position % 2 == 0) { return none }
   if not references_are_true(set) { return none }
   Book { pages: set, openings }
 }
@@ -97,7 +97,7 @@ fn references_are_true(set: [Page]) -> Bool {
   claim if result { has_true_references(set) }
   claim if has_true_references(set) and has_each_label_on_one_page(set) { result }
 
-  labels = find_labels(set)
+  labels = folios_of_labels(set)
   for page in set {
     for item in page.items {
       :reference(reference) = item else continue
@@ -109,7 +109,7 @@ fn references_are_true(set: [Page]) -> Bool {
   true
 }
 
-pub fn find_labels(set: [Page]) -> Map<Text, Folio> {
+pub fn folios_of_labels(set: [Page]) -> Map<Text, Folio> {
   claim every label, folio in result { has_label_on(set, label, folio) }
   claim every page in set {
     every item in page.items {

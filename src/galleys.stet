@@ -34,8 +34,8 @@ spec fn carries_on(earlier: [Assumption], later: [Assumption]) -> Bool {
   }
 }
 
-pub fn lay_out(view: Board, index: Size, source: [u8], edition: Digest) -> Galley {
-  require index < view.chapters.size
+pub fn lay_out(view: Board, position: Size, source: [u8], edition: Digest) -> Galley {
+  require position < view.chapters.size
   claim terminates
 
   // The report names the text that was really set, which may be newer than the one on the board.
@@ -54,8 +54,8 @@ pub fn lay_out(view: Board, index: Size, source: [u8], edition: Digest) -> Galle
 
   // It assumes just what the board says, so it's only stale once that or the text has changed.
   claim if succeeds {
-    result.report.format == view.chapters[index].format
-      and result.report.first_page == view.first_pages[index]
+    result.report.format == view.chapters[position].format
+      and result.report.first_page == view.first_pages[position]
       and every assumed in result.report.assumptions {
         assumed.reference.folio == view.folio_of(assumed.reference.citation.label)
       }
@@ -111,17 +111,17 @@ pub fn lay_out(view: Board, index: Size, source: [u8], edition: Digest) -> Galle
   // Until the author edits the book, each slot carries on from the chapter's last report. So it
   // can only change a limited number of times, however many layouts there are.
   claim if succeeds { result.report.edition == edition }
-  claim if succeeds and view.chapters[index].report is some(last) and last.edition == edition {
+  claim if succeeds and view.chapters[position].report is some(last) and last.edition == edition {
     carries_on(last.assumptions, result.report.assumptions)
   }
 
   // So does each index's room, which can only flip a limited number of times.
-  claim if succeeds and view.chapters[index].report is some(last) and last.edition == edition {
+  claim if succeeds and view.chapters[position].report is some(last) and last.edition == edition {
     index_rooms.carry_on(last.index_rooms, result.report.index_rooms)
   }
 
-  chapter = view.chapters[index]
-  first_page = view.first_pages[index]
+  chapter = view.chapters[position]
+  first_page = view.first_pages[position]
   blocks = markup.parse(source)
   entries = if blocks.any(block => block.style is :index) { some(view.entries) } else { none }
   earlier = chapter.report_to_carry_on(edition)

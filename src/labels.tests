@@ -14,7 +14,8 @@ fn settled(texts: [Text]) -> Board {
   loop {
     view = Board(chapters)
     job = view.jobs().first() else return view
-    chapters[job.index].report = galleys.lay_out(view, job.index, texts[job.index], "").report
+    chapters[job.position].report =
+      galleys.lay_out(view, job.position, texts[job.position], "").report
   }
 }
 

@@ -35,9 +35,9 @@ pub fn read(book: Path) -> Manuscript {
   }
 
   var sources = List<Source>(), names = Set<Text>()
-  for index, name in contents.front + contents.chapters {
+  for position, name in contents.front + contents.chapters {
     if not names.add(name) { fail contents_error("{name} is listed twice") }
-    numerals: Numerals = if index < contents.front.size { :roman } else { :arabic }
+    numerals: Numerals = if position < contents.front.size { :roman } else { :arabic }
     format = Format { width: contents.width, lines: contents.lines, numerals }
     sources.push(Source { name, digest: reports.digest(read_chapter(book, name)), format })
   }

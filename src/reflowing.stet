@@ -12,13 +12,13 @@ import ./reports { Digest }
 // board's entries may be out of date.
 pub fn next_job(view: Board, start: Size, edition: Digest) -> Job? {
   claim if result is some(job) {
-    start <= job.index < view.chapters.size and not board.is_current(view, job.index)
+    start <= job.position < view.chapters.size and not board.is_current(view, job.position)
   }
 
-  for index in start..view.chapters.size {
-    reason = view.staleness(index) else continue
-    if reason is :moved | :target_moved(_) and not keeps_its_slots(view, index, edition) {
-      return Job { index, reason }
+  for position in start..view.chapters.size {
+    reason = view.staleness(position) else continue
+    if reason is :moved | :target_moved(_) and not keeps_its_slots(view, position, edition) {
+      return Job { position, reason }
     }
   }
 
@@ -26,9 +26,9 @@ pub fn next_job(view: Board, start: Size, edition: Digest) -> Job? {
 }
 
 // Returns true if the chapter's next layout would give each reference the room that it has now.
-fn keeps_its_slots(view: Board, index: Size, edition: Digest) -> Bool {
-  report = view.chapters[index].report_to_carry_on(edition) else return false
-  shift = view.first_pages[index] - report.first_page
+fn keeps_its_slots(view: Board, position: Size, edition: Digest) -> Bool {
+  report = view.chapters[position].report_to_carry_on(edition) else return false
+  shift = view.first_pages[position] - report.first_page
   report.assumptions.all(assumed => {
     citation = assumed.reference.citation
     here = assumed.printed_on.map(folio => Folio { ..folio, number: folio.number + shift })

@@ -14,8 +14,11 @@ data Row { items: List<Item>, keeps_with_next: Bool, word: Size? = none }
 
 fn Row.is_gap(self) -> Bool { @items.is_empty() }
 
+// The rows of one page, above its foot.
+type Body = List<Row>
+
 spec fn ink_of_rows(rows: [Row]) -> [Ink] { rows.flat_map(row => ink.of_items(row.items)) }
-spec fn ink_of_groups(groups: [List<Row>]) -> [Ink] { groups.flat_map(rows => ink_of_rows(rows)) }
+spec fn ink_of_bodies(bodies: [Body]) -> [Ink] { bodies.flat_map(body => ink_of_rows(body)) }
 
 spec fn has_whole(rows: [Row], word: [Piece]) -> Bool {
   any row in rows { ink.has_word(row.items, word) }
@@ -26,16 +29,16 @@ spec fn fits(block: Block, word: [Piece], width: Int, inserts: Inserts) -> Bool 
   block.style is not :index and lines.fits(word, width, inserts)
 }
 
-spec fn are_from(groups: [List<Row>], rows: [Row]) -> Bool {
-  every group in groups {
-    every row in group { rows.has(row) }
+spec fn are_from(bodies: [Body], rows: [Row]) -> Bool {
+  every body in bodies {
+    every row in body { rows.has(row) }
   }
 }
 
-// Each of the rows is in one of the groups, unless it's blank.
-spec fn has_rows(groups: [List<Row>], rows: [Row]) -> Bool {
+// Each of the rows is on one of the pages, unless it's blank.
+spec fn has_rows(bodies: [Body], rows: [Row]) -> Bool {
   every row in rows {
-    row.items.is_empty() or any group in groups { group.has(row) }
+    row.items.is_empty() or any body in bodies { body.has(row) }
   }
 }
 
@@ -73,7 +76,7 @@ pub fn set_pages(
 
   var numbered = List<Page>()
   for offset, body in bodies {
-    invariant ink.of_pages(numbered) == ink_of_groups(bodies[..offset])
+    invariant ink.of_pages(numbered) == ink_of_bodies(bodies[..offset])
     invariant every i in 0..offset {
       every word: Word {
         if has_whole(bodies[i], word) { ink.has_word(numbered[i].items, word) }
@@ -190,16 +193,16 @@ fn underline(style: Style, heading: [Line]) -> Text? {
   stroke.repeat(try heading.map(line => line.width).max())
 }
 
-fn break_into_pages(take rows: List<Row>, height: Rows) -> List<List<Row>> {
+fn break_into_pages(take rows: List<Row>, height: Rows) -> List<Body> {
   claim result.size > 0
-  claim ink_of_groups(result) == ink_of_rows(old rows)
+  claim ink_of_bodies(result) == ink_of_rows(old rows)
   claim has_rows(result, old rows)
   claim are_from(result, old rows)
 
   needed = List.filled_by(rows.size, i => room_needed(rows, i, height))
-  var full = List<List<Row>>(), page = List<Row>()
+  var full = List<Body>(), page = List<Row>()
   for i, row in take rows {
-    invariant ink_of_groups(full) + ink_of_rows(page) == ink_of_rows((old rows)[..i])
+    invariant ink_of_bodies(full) + ink_of_rows(page) == ink_of_rows((old rows)[..i])
 
     if not page.is_empty() and page.size + needed[i] > height { full.push(replace(edit page, [])) }
 
@@ -213,10 +216,12 @@ fn break_into_pages(take rows: List<Row>, height: Rows) -> List<List<Row>> {
 
 // Returns how many lines a page must have left, for this row to go on it. A heading or bare term
 // needs room for all that it's kept with, or if no page has that much, for its own rows.
-fn room_needed(rows: [Row], index: Size, height: Rows) -> Int {
-  if index > 0 and rows[index - 1].keeps_with_next and not rows[index - 1].is_gap() { return 1 }
+fn room_needed(rows: [Row], position: Size, height: Rows) -> Int {
+  if position > 0 and rows[position - 1].keeps_with_next and not rows[position - 1].is_gap() {
+    return 1
+  }
 
-  ahead = rows[index..].first_items(height + 1)
+  ahead = rows[position..].first_items(height + 1)
   kept = (ahead.find_where(row => not row.keeps_with_next) else ahead.size - 1) + 1
   if kept <= height { return kept }
   ahead.find_where(row => row.is_gap()) else ahead.size

@@ -73,7 +73,7 @@ pub fn fit_to_chapter(edit inserts: Inserts, set: [Page]) -> Bool {
 
   // The board's folio for a label of this chapter is from its last layout. Measuring from these
   // pages to those would count flips that never happened.
-  fit_to_pages(edit inserts, set, book.find_labels(set)) is not none
+  fit_to_pages(edit inserts, set, book.folios_of_labels(set)) is not none
 }
 
 const stretch_pages = 6
@@ -94,7 +94,7 @@ pub fn fit_by_stretches(
 ) {
   claim follow(old inserts, inserts) and changes_left(inserts) <= changes_left(old inserts)
 
-  last_set = book.find_labels(set)
+  last_set = book.folios_of_labels(set)
   var passed = Map<Text, Folio>(), tops: List<Bookmark> = [Bookmark.first_page()], at = 0
 
   // This allows for each slot to add a page. Any beyond that are left for the next call.
@@ -108,7 +108,7 @@ pub fn fit_by_stretches(
       typeset.set_stretch(blocks, format, first_page, inserts, indexes, tops[at], stretch_pages)
     tops.truncate(at)
     tops.extend(stretch.tops)
-    for label, folio in book.find_labels(stretch.pages) { passed[label] = folio }
+    for label, folio in book.folios_of_labels(stretch.pages) { passed[label] = folio }
 
     // The last page has to wait, since it may refer to a label on the next.
     count = stretch.pages.size - if stretch.ends_chapter { 0 } else { 1 }
@@ -132,7 +132,7 @@ fn labels_seen_from(
   last_set: Map<Text, Folio>,
 ) -> Map<Text, Folio> {
   first_page = near[0].folio.number
-  var found = book.find_labels(near)
+  var found = book.folios_of_labels(near)
   for page in near {
     for item in page.items {
       :reference(reference) = item else continue

@@ -33,5 +33,5 @@ test "fitting by stretches leaves nothing for another setting to change" (patter
   first = typeset.set_pages(blocks, format, 1001, inserts)
   fit_by_stretches(edit inserts, blocks, format, [], first)
   set = typeset.set_pages(blocks, format, 1001, inserts)
-  expect fit_to_pages(edit inserts, set, book.find_labels(set)) is none
+  expect fit_to_pages(edit inserts, set, book.folios_of_labels(set)) is none
 }

@@ -69,7 +69,7 @@ fn Worker.work_one_round(self, is_slow: Bool) -> RoundEnd {
   // A chapter is only laid out if it's stale, by a board of the book as it was just read. That only
   // changes while reflowing, by taking in reports that have been read since.
   claim before Worker.attempt(_, _, seen, job, counted_in) {
-    not board.is_current(seen, job.index)
+    not board.is_current(seen, job.position)
       and last manuscript.read returned reading
       and counted_in == reading.edition()
       and last board_of(asked, _) returned made
@@ -107,7 +107,7 @@ fn Worker.attempt_all(self, round: Round, view: Board, edition: Digest) -> Round
     if @attempt(round, view, job, edition) { has_news = true }
   }
 
-  if has_news { :look_again } else { :all_claimed(view.chapters[first.index].name) }
+  if has_news { :look_again } else { :all_claimed(view.chapters[first.position].name) }
 }
 
 // Lays out chapters one after another, and takes each new report into account before it goes on.
@@ -120,15 +120,15 @@ fn Worker.reflow_chapters(self, round: Round, first_view: Board, edition: Digest
     invariant has_only_taken_in_reports(view, first_view)
 
     job = reflowing.next_job(view, start, edition) else return :look_again
-    name = view.chapters[job.index].name
+    name = view.chapters[job.position].name
 
     // Going past another worker's chapter would be going on without its report.
     if not @attempt(round, view, job, edition) { return :all_claimed(name) }
     report = @exchange.read_report(name) else return :look_again
-    if not view.update(job.index, report) { return :look_again }
+    if not view.update(job.position, report) { return :look_again }
 
     // This chapter may need another layout, and so may the one before, whose last page faces it.
-    start = max(job.index - 1, 0)
+    start = max(job.position - 1, 0)
   }
 }
 
@@ -141,19 +141,19 @@ fn Worker.attempt(self, round: Round, view: Board, job: Job, edition: Digest) ->
 
   claim before Exchange.post(_, _, _, galley) {
     last manuscript.read_chapter(_, name) returned text
-      and name == view.chapters[job.index].name
+      and name == view.chapters[job.position].name
       and galley.report.source == reports.digest(text)
   }
 
   // A chapter is claimed first, and only laid out if the board has its latest report, whose slots
   // it carries on.
-  claim before galleys.lay_out(seen, index, _, counted_in) {
+  claim before galleys.lay_out(seen, position, _, counted_in) {
     identical(seen, view)
-      and index == job.index
+      and position == job.position
       and counted_in == edition
       and last Exchange.read_report(_, name) returned latest
-      and name == view.chapters[index].name
-      and latest == view.chapters[index].report
+      and name == view.chapters[position].name
+      and latest == view.chapters[position].report
   }
 
   claim before Exchange.read_report(_, name) {
@@ -162,12 +162,12 @@ fn Worker.attempt(self, round: Round, view: Board, job: Job, edition: Digest) ->
     }
   }
 
-  chapter = view.chapters[job.index]
+  chapter = view.chapters[job.position]
   held = @exchange.claim_chapter(chapter.name) else return false
   if @exchange.read_report(chapter.name) != chapter.report { return true }
 
   source = manuscript.read_chapter(@book_folder, chapter.name)
-  galley = galleys.lay_out(view, job.index, source, edition) catch markup.SyntaxError(e) {
+  galley = galleys.lay_out(view, job.position, source, edition) catch markup.SyntaxError(e) {
     fail BookError { messages: ["{chapter.name}:{e.line_number}: {e.mistake.message}"] }
   }
 
