@@ -70,21 +70,22 @@ spec fn unspaced(line: [u8]) -> [u8] {
 
 // Unicode's other spaces are only spacing too, unless they're part of a word that can be seen.
 spec fn wording_of_word(word: [u8]) -> [u8] {
-  if can_be_seen(word) { spaceless(word) } else { without_spacing(word) }
+  if takes_room(word) { spaceless(word) } else { without_spacing(word) }
 }
 
-// The word has a reference, a doubled brace, or some other visible text outside its braces.
-spec fn can_be_seen(word: [u8]) -> Bool {
+// The word has a reference, a doubled brace, or any text but spaces and zero-width characters.
+spec fn takes_room(word: [u8]) -> Bool {
   decreases word.size
 
   (plain, after_brace) = word.cut('{')
-  if plain.utf8() is some(text) and is_visible(:text(text)) { return true }
+  if plain.utf8() is some(text) and makes_a_word(:text(text)) { return true }
   opened = after_brace else return false
   if opened.starts_with("\{") { return true }
   (tag, some(after)) = opened.cut('}') else return false
-  tag.starts_with("page:") or tag.starts_with("where:") or can_be_seen(after)
+  tag.starts_with("page:") or tag.starts_with("where:") or takes_room(after)
 }
 
+// The word's tags, and any text between them that isn't blank.
 spec fn without_spacing(word: [u8]) -> [u8] {
   decreases word.size
 
@@ -188,12 +189,12 @@ fn Parser.add_words(edit self, line: Str) {
 
     var word = parse_word(text, edit @next_serial)
     track_spans(edit @open_spans, word, @line_number)
-    is_seen = word.any(is_visible)
-    if not is_seen { word = word.filter(piece => not is_spacing(piece)) }
+    is_word = word.any(makes_a_word)
+    if not is_word { word = word.filter(piece => not is_spacing(piece)) }
     prove spelling(word) == wording_of_word(text)
 
     spec with_word = ink_so_far(self) + ink.of_word(word)
-    if is_seen { @words.push(replace(edit @loose, []) + word) } else { @loose.append(word) }
+    if is_word { @words.push(replace(edit @loose, []) + word) } else { @loose.append(word) }
 
     // This makes the invariant quick to prove.
     prove ink_so_far(self) == with_word
@@ -252,16 +253,18 @@ fn track_spans(edit open_spans: Map<Term, Int>, word: Word, line_number: Int) {
   }
 }
 
-// A label has to go with something that the reader can find on the page.
-fn is_visible(piece: Piece) -> Bool {
+// A label has to go with something that has a place on the page.
+fn makes_a_word(piece: Piece) -> Bool {
   match piece {
-    :text(text) => not text.chars.all(is_invisible)
+    :text(text) => not text.chars.all(is_space_or_zero_width)
     :label(_) | :index_mark(_) => false
     :reference(_) | :index => true
   }
 }
 
-fn is_invisible(char: Char) -> Bool {
+// This leaves out some that `terms.shows_nothing` has. Braille's blank takes a column of its line,
+// so in the text it's a word, though nobody could look it up in the index.
+fn is_space_or_zero_width(char: Char) -> Bool {
   char.is_space() or (unicode.is_default_ignorable(char) and unicode.char_width(char) == 0)
 }
 
@@ -304,8 +307,8 @@ fn parse_word(text: Str, edit next_serial: Size) -> Word {
   claim if succeeds { spelling(result) == spaceless(text) }
 
   // The pieces show which of the word's spaces `wording` lets go.
-  claim if succeeds { result.any(is_visible) == can_be_seen(text) }
-  claim if succeeds and not can_be_seen(text) {
+  claim if succeeds { result.any(makes_a_word) == takes_room(text) }
+  claim if succeeds and not takes_room(text) {
     spelling_without_spacing(result) == without_spacing(text)
   }
 
@@ -317,8 +320,8 @@ fn parse_word(text: Str, edit next_serial: Size) -> Word {
   var pieces = List<Piece>(), rest = text
   loop {
     invariant spelling(pieces) + spaceless(rest) == spaceless(text)
-    invariant (pieces.any(is_visible) or can_be_seen(rest)) == can_be_seen(text)
-    invariant can_be_seen(text)
+    invariant (pieces.any(makes_a_word) or takes_room(rest)) == takes_room(text)
+    invariant takes_room(text)
       or spelling_without_spacing(pieces) + without_spacing(rest) == without_spacing(text)
 
     (plain, after_brace) = rest.cut('{')
@@ -361,7 +364,7 @@ proof fn is_spelled_as_it_is(plain: [u8]) {
 fn parse_tag(tag: Str, edit next_serial: Size) -> Piece {
   claim if succeeds {
     result is not :text(_)
-      and is_visible(result) == (tag.starts_with("page:") or tag.starts_with("where:"))
+      and makes_a_word(result) == (tag.starts_with("page:") or tag.starts_with("where:"))
   }
 
   claim if succeeds {
@@ -396,6 +399,9 @@ fn parse_index_mark(text: Str) -> IndexMark {
 
 fn is_name_character(char: Char) -> Bool {
   // These are accents and vowel signs, without which many scripts can't spell a word.
-  if unicode.category(char) is :nonspacing_mark | :spacing_mark { return not is_invisible(char) }
+  if unicode.category(char) is :nonspacing_mark | :spacing_mark {
+    return not is_space_or_zero_width(char)
+  }
+
   unicode.is_letter(char) or unicode.is_digit(char) or char is '-' | '_' | '.'
 }

@@ -22,6 +22,7 @@ pub fn IndexMark.is_empty(self) -> Bool {
   @written.split('!').any(part => part.chars.all(shows_nothing))
 }
 
+// A term has to be read, so this goes by ink, where `markup.is_space_or_zero_width` goes by room.
 // Those that Unicode calls ignorable include direction marks and most zero-width characters. The
 // ranges are the rest of those, and U+2800 is Braille's blank.
 fn shows_nothing(char: Char) -> Bool {
