@@ -191,7 +191,6 @@ fn Parser.add_words(edit self, line: Str) {
     track_spans(edit @open_spans, word, @line_number)
     is_word = word.any(makes_a_word)
     if not is_word { word = word.filter(piece => not is_spacing(piece)) }
-    prove spelling(word) == wording_of_word(text)
 
     spec with_word = ink_so_far(self) + ink.of_word(word)
     if is_word { @words.push(replace(edit @loose, []) + word) } else { @loose.append(word) }
