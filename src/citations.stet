@@ -15,6 +15,9 @@ pub fn Citation.written(self) -> Text {
 // Returns what it prints on the page `here`, if its label is on `target`. Only a {where:NAME} looks
 // at `here`, and it gives the page's number unless both are known.
 pub fn Citation.words(self, target: Folio?, here: Folio? = none) -> Text {
+  // A {page:NAME} is measured before its page is known, so it has to print the same on any.
+  claim if not @is_where() { result == number_of(target) }
+
   if not @is_where() { return number_of(target) }
   if target is some(folio) and here is some(page) { return folio.seen_from(page) }
   "page {number_of(target)}"
