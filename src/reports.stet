@@ -4,9 +4,9 @@ import json { Json }
 import sha256
 import ./citations { Citation }
 import ./folios { Folio }
+import ./index_rooms { Room }
 import ./indexing { Entry }
 import ./pages { Format, Reference }
-import ./index_rooms { Room }
 import ./slots { Slot }
 import ./terms { IndexMark }
 
